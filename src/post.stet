@@ -1,0 +1,153 @@
+// The ways to measure a post's age, and when each count next moves.
+import time { Date }
+import zone { Zone }
+import ./clock { Day, Deadline, Instant, end_of_time, micros_per_second }
+
+// From the smallest unit to the largest. A month or a year has its average length here.
+pub table Measure | seconds_long: Int | is_elapsed: Bool {
+  seconds         | 1                 | true
+  minutes         | 60                | true
+  hours           | 3600              | true
+  days            | 86_400            | true
+  calendar_days   | 86_400            | false
+  weeks           | 604_800           | true
+  calendar_weeks  | 604_800           | false
+  months          | 2_629_746         | false
+  calendar_months | 2_629_746         | false
+  years           | 31_556_952        | false
+  calendar_years  | 31_556_952        | false
+}
+
+pub type Weekday = monday | tuesday | wednesday | thursday | friday | saturday | sunday
+
+// Twelve digits hold the seconds between any two instants.
+pub const max_count = 999_999_999_999
+pub type Count = Int where -max_count <= it <= max_count
+
+// A count, or the number after one.
+pub type Threshold = Int where -max_count <= it <= max_count + 1
+
+// A post as one viewer sees it.
+pub data Post { at: Instant, viewer: read Zone, week_start: Weekday }
+
+// Returns the post's age at `now`, rounded down. It's negative for a post from the future.
+pub fn Post.count(self, measure: Measure, now: Instant) -> Count {
+  // A post is one calendar day old just when it's from the date before the one on the viewer's
+  // clock.
+  claim if measure == :calendar_days {
+    (result == 1) == (date_at(@viewer, now).plus_days(-1) == date_at(@viewer, @at))
+  } by {
+    time.date_round_trip_from_day(clock.day_at(@viewer, now))
+    time.date_round_trip_from_day(clock.day_at(@viewer, now) - 1)
+    time.date_round_trip_from_day(clock.day_at(@viewer, @at))
+  }
+
+  if measure.is_elapsed {
+    return (now - @at).floor_div(measure.seconds_long * micros_per_second)
+  }
+
+  calendar_count(measure, @week_start, clock.day_at(@viewer, @at), clock.day_at(@viewer, now))
+}
+
+spec fn date_at(viewer: Zone, at: Instant) -> Date { viewer.to_local(clock.moment(at)).date }
+
+// Returns a deadline before which the count stays on the same side of `threshold`. It may be early,
+// but is never late.
+pub fn Post.same_side_until(
+  self,
+  measure: Measure,
+  threshold: Threshold,
+  now: Instant,
+) -> Deadline {
+  claim now < result
+  claim every later: Instant {
+    if now <= later < result {
+      (@count(measure, later) >= threshold) == (@count(measure, now) >= threshold)
+    }
+  }
+
+  if measure.is_elapsed {
+    is_ahead = @count(measure, now) < threshold <= @count(measure, end_of_time - 1)
+    if not is_ahead { return end_of_time }
+    return @at + threshold * measure.seconds_long * micros_per_second
+  }
+
+  first_day = first_day_with(measure, @week_start, clock.day_at(@viewer, @at), threshold)
+  clock.same_side_until(@viewer, Day.of(first_day) else return end_of_time, now)
+}
+
+fn calendar_count(measure: Measure, week_start: Weekday, posted: Day, today: Day) -> Count {
+  require not measure.is_elapsed
+
+  from = Date.from_day_number(posted)
+  to = Date.from_day_number(today)
+  calendar_months = month_number(to) - month_number(from)
+  whole_months = if to.day < from.day { calendar_months - 1 } else { calendar_months }
+  match measure {
+    :calendar_days => today - posted
+    :calendar_weeks => (today - start_of_week(posted, week_start)).floor_div(7)
+    :months => whole_months
+    :calendar_months => calendar_months
+    :years => whole_months.floor_div(12)
+    :calendar_years => to.year - from.year
+    :seconds | :minutes | :hours | :days | :weeks => panic("not a calendar measure")
+  }
+}
+
+// Returns the first day on which the count is at least `threshold`, which may be out of Day's
+// range.
+fn first_day_with(measure: Measure, week_start: Weekday, posted: Day, threshold: Threshold) -> Int {
+  require not measure.is_elapsed
+  claim every day: Day {
+    (calendar_count(measure, week_start, posted, day) >= threshold) == (day >= result)
+  }
+
+  from = Date.from_day_number(posted)
+  match measure {
+    :calendar_days => posted + threshold
+    :calendar_weeks => start_of_week(posted, week_start) + 7 * threshold
+    :months => first_day_from(month_number(from) + threshold, from.day)
+    :calendar_months => first_day_from(month_number(from) + threshold, 1)
+    :years => first_day_from(month_number(from) + 12 * threshold, from.day)
+    :calendar_years => first_day_from(12 * (from.year + threshold), 1)
+    :seconds | :minutes | :hours | :days | :weeks => panic("not a calendar measure")
+  }
+}
+
+fn start_of_week(day: Day, week_start: Weekday) -> Int {
+  day - (day + Int(Weekday.thursday) - Int(week_start)).floor_mod(7)  // Day 0 was a Thursday.
+}
+
+// Counts months from January of the year 0.
+fn month_number(date: Date) -> Int { date.year * 12 + date.month - 1 }
+
+// Returns that day of that month, or the first of the next month if this one is too short.
+fn first_day_from(month: Int, day_of_month: time.Day) -> Int {
+  claim every day: Day {
+    (day >= result) == has_reached(Date.from_day_number(day), month, day_of_month)
+  }
+
+  if month < 0 { return Int.min_value() }
+  year = month / 12
+  if year > 9999 { return Int.max_value() }
+
+  length = time.days_in_month(year, month % 12 + 1)
+  date = Date { year, month: month % 12 + 1, day: min(day_of_month, length) }
+  prove every day: Day { time.epoch_day(Date.from_day_number(day)) == day } by {
+    time.date_round_trip_from_day(day)
+  }
+
+  prove every day: Day {
+    (day + Int(day_of_month <= length) > date.day_number())
+      == has_reached(Date.from_day_number(day), month, day_of_month)
+  } by {
+    time.epoch_day_is_monotonic(date, Date.from_day_number(day))
+    time.epoch_day_is_monotonic(Date.from_day_number(day), date)
+  }
+
+  if day_of_month <= length { date.day_number() } else { date.day_number() + 1 }
+}
+
+spec fn has_reached(date: Date, month: Int, day_of_month: Int) -> Bool {
+  month_number(date) > month or (month_number(date) == month and date.day >= day_of_month)
+}
