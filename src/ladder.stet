@@ -1,0 +1,135 @@
+// A ladder of rules, the label that it gives a post, and when that label expires.
+import ./clock { Deadline, Instant, end_of_time }
+import ./post { Count, Measure, Post, Threshold }
+import ./wording { Wording }
+
+// Passes when the count is at least `from` and less than `below`.
+pub data Test { measure: Measure, from: Threshold? = none, below: Threshold? = none }
+
+// A rule matches when all of its tests pass. `line` is where it stands in the ladder's file.
+pub data Rule { line: Int, tests: List<Test>, wording: Wording }
+
+pub data Ladder { rules: List<Rule> }
+
+fn Test.passes(self, post: Post, now: Instant) -> Bool {
+  count = post.count(@measure, now)
+  (@from is not some(from) or count >= from) and (@below is not some(below) or count < below)
+}
+
+pub fn Rule.matches(self, post: Post, now: Instant) -> Bool {
+  @tests.all(test => test.passes(post, now))
+}
+
+// Returns the position of the rule that gives the label, or none in a gap.
+pub fn Ladder.winner(self, post: Post, now: Instant) -> Size? {
+  // The first rule that matches wins, and there's only a gap if none does.
+  claim if result is some(winner) {
+    winner < @rules.size
+      and @rules[winner].matches(post, now)
+      and every earlier in 0..winner { not @rules[earlier].matches(post, now) }
+  } else {
+    every rule in @rules { not rule.matches(post, now) }
+  }
+
+  @rules.find_where(rule => rule.matches(post, now))
+}
+
+// The count that the rule's wording shows, which is 0 if it shows none.
+pub fn Rule.shown_count(self, post: Post, now: Instant) -> Count {
+  if @wording.measure is some(measure) { post.count(measure, now) } else { 0 }
+}
+
+pub fn Rule.label(self, post: Post, now: Instant) -> Text {
+  @wording.render(@shown_count(post, now))
+}
+
+// Returns none in a gap, where no rule matches.
+pub fn Ladder.label(self, post: Post, now: Instant) -> Text? {
+  @rules[try @winner(post, now)].label(post, now)
+}
+
+// Returns the first instant after `now` that has another label, or none if no instant does. Going
+// into a gap or out of one is a change, and going to another rule with the same words isn't.
+pub fn Ladder.expiry(self, post: Post, now: Instant) -> Instant? {
+  // The label stays the same until its expiry.
+  claim every later: Instant {
+    if now <= later < (result else end_of_time) { @label(post, later) == @label(post, now) }
+  }
+
+  // It changes at that instant.
+  claim if result is some(expiry) { now < expiry and @label(post, expiry) != @label(post, now) }
+  claim terminates
+
+  label = @label(post, now)
+  var at = now
+  loop {
+    invariant now <= at and every later: Instant {
+      if now <= later <= at { @label(post, later) == label }
+    }
+
+    decreases end_of_time - at
+
+    at = try Instant.of(@same_label_until(post, at))
+    if @label(post, at) != label { return at }
+  }
+}
+
+// The deadlines from here on may be early, but are never late.
+
+fn Ladder.same_label_until(self, post: Post, now: Instant) -> Deadline {
+  claim now < result
+  claim every later: Instant {
+    if now <= later < result { @label(post, later) == @label(post, now) }
+  }
+
+  deadline = @same_matches_until(post, now)
+  winner = @winner(post, now) else return deadline
+  min(deadline, @rules[winner].same_count_until(post, now))
+}
+
+pub fn Ladder.same_matches_until(self, post: Post, now: Instant) -> Deadline {
+  claim now < result
+  claim every later: Instant {
+    if now <= later < result {
+      every rule in @rules { rule.matches(post, later) == rule.matches(post, now) }
+    }
+  }
+
+  var deadline: Deadline = end_of_time
+  for rule in @rules { deadline = min(deadline, rule.same_match_until(post, now)) }
+  deadline
+}
+
+fn Rule.same_match_until(self, post: Post, now: Instant) -> Deadline {
+  claim now < result
+  claim every later: Instant {
+    if now <= later < result { @matches(post, later) == @matches(post, now) }
+  }
+
+  var deadline: Deadline = end_of_time
+  for test in @tests { deadline = min(deadline, test.same_result_until(post, now)) }
+  deadline
+}
+
+fn Test.same_result_until(self, post: Post, now: Instant) -> Deadline {
+  claim now < result
+  claim every later: Instant {
+    if now <= later < result { @passes(post, later) == @passes(post, now) }
+  }
+
+  min(
+    if @from is some(from) { post.same_side_until(@measure, from, now) } else { end_of_time },
+    if @below is some(below) { post.same_side_until(@measure, below, now) } else { end_of_time },
+  )
+}
+
+pub fn Rule.same_count_until(self, post: Post, now: Instant) -> Deadline {
+  claim now < result
+  claim every later: Instant {
+    if now <= later < result { @shown_count(post, later) == @shown_count(post, now) }
+  }
+
+  measure = @wording.measure else return end_of_time
+  count = post.count(measure, now)
+  min(post.same_side_until(measure, count, now), post.same_side_until(measure, count + 1, now))
+}
