@@ -1,6 +1,7 @@
 // A ladder of rules, the label that it gives a post, and when that label expires.
+import zone { Zone }
 import ./clock { Deadline, Instant, end_of_time }
-import ./post { Count, Measure, Post, Threshold }
+import ./post { Count, Measure, Post, Threshold, Weekday }
 import ./wording { Wording }
 
 // Passes when the count is at least `from` and less than `below`.
@@ -9,7 +10,11 @@ pub data Test { measure: Measure, from: Threshold? = none, below: Threshold? = n
 // A rule matches when all of its tests pass. `line` is where it stands in the ladder's file.
 pub data Rule { line: Int, tests: List<Test>, wording: Wording }
 
-pub data Ladder { rules: List<Rule> }
+pub data Ladder { rules: List<Rule>, week_start: Weekday = :monday }
+
+pub fn Ladder.post(self, at: Instant, viewer: Zone) -> Post {
+  Post { at, viewer, week_start: @week_start }
+}
 
 fn Test.passes(self, post: Post, now: Instant) -> Bool {
   count = post.count(@measure, now)

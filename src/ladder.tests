@@ -16,7 +16,7 @@ const hours_ago: Rule = Rule {
 fn history(take rules: List<Rule>, zone_name: Str, posted: Str, limit: Int = 9) -> List<Text> {
   ladder = Ladder { rules }
   viewer = zone_named(zone_name)
-  post = Post { at: instant(posted), viewer, week_start: :monday }
+  post = ladder.post(instant(posted), viewer)
   var now = post.at, lines = List<Text>()
   while lines.size < limit {
     lines.push("{clock.format(viewer, now)} {ladder.label(post, now) else "gap"}")

@@ -1,0 +1,62 @@
+fn mistake_in(source: Str) -> Text {
+  _ = parse(source) catch e { return "{e.line}: {e.message}" }
+  "no mistake"
+}
+
+fn tests_of(condition: Str) -> List<Test> { parse("when {condition}: x").rules[0].tests }
+
+test "a ladder keeps its rules in order, with their lines" {
+  ladder = parse(
+    "\u{FEFF}# note\r\nweek starts: Sunday\r\n\r\nwhen days<2: at 9:00 #1\r\notherwise: \{weeks}w"
+  )
+  expect ladder.week_start == :sunday
+  expect ladder.rules == [
+    Rule {
+      line: 4,
+      tests: [Test { measure: :days, below: 2 }],
+      wording: Wording { measure: none, pieces: [:literal("at 9:00 #1")] },
+    },
+    Rule {
+      line: 5,
+      tests: [],
+      wording: Wording { measure: :weeks, pieces: [:count, :literal("w")] },
+    },
+  ]
+  expect parse("").week_start == :monday
+}
+
+test "each comparison includes just the counts that it names" {
+  expect tests_of("days < 3") == [Test { measure: :days, below: 3 }]
+  expect tests_of("days <= 3") == [Test { measure: :days, below: 4 }]
+  expect tests_of("days >= -3") == [Test { measure: :days, from: -3 }]
+  expect tests_of("days > 999999999999") == [Test { measure: :days, from: 1_000_000_000_000 }]
+  expect tests_of("years = 3 and calendar_days = 2..6") == [
+    Test { measure: :years, from: 3, below: 4 },
+    Test { measure: :calendar_days, from: 2, below: 7 },
+  ]
+}
+
+test "a mistake in a condition is reported with its line" {
+  expect mistake_in("\nwhen days < 2") == `2: expected a colon, as in "when seconds < 60: just now"`
+  expect mistake_in("if days < 2: x") == `1: "if days < 2" isn't a rule or a setting`
+  expect mistake_in("when: x") == "1: expected a measure"
+  expect mistake_in("when day < 2: x").starts_with(`1: "day" isn't a measure: use one of seconds,`)
+  expect mistake_in("when days != 2: x") == `1: expected <, <=, =, >= or > at "!= 2"`
+  expect mistake_in("when days < two: x") == `1: expected a whole number at "two"`
+  expect mistake_in("when days < 1.5: x") == `1: expected "and" or a colon at ".5"`
+  expect mistake_in("when days = 5..2: x") == "1: the range 5..2 is empty"
+  expect mistake_in("when days < 1000000000000: x")
+    == "1: 1000000000000 isn't a whole number of at most 12 digits"
+}
+
+test "a mistake in a wording or a setting is reported with its line" {
+  expect mistake_in("otherwise:") == "1: the wording is missing"
+  expect mistake_in(each(`otherwise: {days`, `otherwise: days}`)) == "1: a brace has no partner"
+  expect mistake_in(`otherwise: {days} {hours}`) == "1: a rule can't show both days and hours"
+  expect mistake_in("otherwise: a\tb")
+    == "1: a tab or another control character can't come after the colon"
+  expect mistake_in("week starts: lundi")
+    == "1: expected a day of the week in English, such as sunday"
+  expect mistake_in("week starts: monday\nweek starts: sunday") == "2: this was already set"
+  expect mistake_in("otherwise: x\nweek starts: sunday") == "2: settings go above the first rule"
+}
