@@ -1,7 +1,7 @@
 import ./helpers { instant, zone_named }
 
 fn fixed(test: Test, words: Str) -> Rule {
-  Rule { line: 1, tests: [test], wording: Wording { measure: none, pieces: [:literal(words)] } }
+  Rule { line: 1, tests: [test], wording: Wording { measure: none, other: [:literal(words)] } }
 }
 
 const yesterday: Rule = fixed(Test { measure: :calendar_days, from: 1, below: 2 }, "yesterday")
@@ -9,7 +9,7 @@ const yesterday: Rule = fixed(Test { measure: :calendar_days, from: 1, below: 2 
 const hours_ago: Rule = Rule {
   line: 1,
   tests: [Test { measure: :hours, below: 24 }],
-  wording: Wording { measure: :hours, pieces: [:count, :literal("h")] },
+  wording: Wording { measure: :hours, other: [:count(:hours), :literal("h")] },
 }
 
 // Follows a post from one expiry to the next, and lists each label with the instant that it begins.

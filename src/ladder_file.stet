@@ -1,41 +1,83 @@
 // Reads a ladder from its file, whose every line is `head: body`. README.md describes the format.
 import scan { Scanner }
 import ./ladder { Ladder, Rule, Test }
+import ./plural { Category, Condition }
 import ./post { Measure, Weekday }
 import ./syntax { Mistake, expected, name_chars, read_number, read_range }
-import ./wording { Piece, Wording }
+import ./wording { Form, Piece, Wording }
 
 pub data ParseError { line: Int, message: Text }
 
-type Parser { rules: List<Rule> = [], week_start: Weekday? = none }
+type Line { number: Int, head: Str, body: Str }
+
+type Parser {
+  rules: List<Rule> = [],
+  week_start: Weekday? = none,
+  plurals: Map<Category, Condition> = Map(),
+}
 
 pub fn parse(source: Str) -> Ladder fails ParseError {
-  var parser = Parser {}
-  for index, text in source.trim_prefix("\u{FEFF}").lines() {
-    line = index + 1
-    if text.is_blank() or text.trim_start().starts_with("#") { continue }
-    parser.read_line(line, text) catch e { fail ParseError { line, message: e.message } }
+  lines = split_lines(source)
+  var parser = Parser {}, at = 0
+  while at < lines.size {
+    line = lines[at]
+    var end = at + 1
+    while line.body.is_empty() and end < lines.size and lines[end].category() is not none {
+      end += 1
+    }
+
+    parser.read_line(line, forms: lines[at + 1..end]) catch Mistake(e) {
+      fail line.error(e.message)
+    }
+
+    at = end
   }
 
   Ladder { rules: parser.rules, week_start: parser.week_start else :monday }
 }
 
-fn Parser.read_line(edit self, line: Int, text: Str) {
-  (before, some(after)) = text.cut(':')
-    else fail Mistake { message: "expected a colon, as in \"when seconds < 60: just now\"" }
-  head = before.trim()
-  body = after.trim()
+// Leaves out comments and blank lines.
+fn split_lines(source: Str) -> List<Line> {
+  var lines = List<Line>()
+  for index, text in source.trim_prefix("\u{FEFF}").lines() {
+    if text.is_blank() or text.trim_start().starts_with("#") { continue }
 
-  // These would break up the rows of the output.
-  if body.chars.any(c => c is '\u{0}'..='\u{1F}' | '\u{7F}'..='\u{9F}' | '\u{2028}' | '\u{2029}') {
-    fail Mistake { message: "a tab or another control character can't come after the colon" }
+    (head, body) = text.cut(':')
+    line = Line { number: index + 1, head: head.trim(), body: (body else "").trim() }
+    if body is none {
+      fail line.error("expected a colon, as in \"when seconds < 60: just now\"")
+    }
+
+    if line.body.chars.any(breaks_a_row) {
+      fail line.error("a tab or another control character can't come after the colon")
+    }
+
+    lines.push(line)
   }
 
-  match head.words().list() {
-    ["when", ..] => @add_rule(line, read_tests(head.trim_prefix("when")), body)
-    ["otherwise"] => @add_rule(line, [], body)
-    ["week", "starts"] => @set_week_start(body)
-    else => fail Mistake { message: "\"{head}\" isn't a rule or a setting" }
+  lines
+}
+
+fn breaks_a_row(c: Char) -> Bool {
+  c is '\u{0}'..='\u{1F}' | '\u{7F}'..='\u{9F}' | '\u{2028}' | '\u{2029}'
+}
+
+fn Line.error(self, message: Str) -> ParseError { ParseError { line: @number, message } }
+
+// The plural form that the line gives, if it gives one.
+fn Line.category(self) -> Category? { Category.from_name(@head) }
+
+fn Parser.read_line(edit self, line: Line, forms: [Line]) {
+  if line.category() is not none {
+    fail Mistake { message: "a plural form goes below a rule that has nothing after its colon" }
+  }
+
+  match line.head.words().list() {
+    ["when", ..] => @add_rule(line, read_tests(line.head.trim_prefix("when")), forms)
+    ["otherwise"] => @add_rule(line, [], forms)
+    ["week", "starts"] => @set_week_start(line.body)
+    ["plural", name] => @add_plural(name, line.body)
+    else => fail Mistake { message: "\"{line.head}\" isn't a rule or a setting" }
   }
 }
 
@@ -45,13 +87,24 @@ fn Parser.set_week_start(edit self, name: Str) {
     else fail Mistake { message: "expected a day of the week in English, such as sunday" }
 }
 
+fn Parser.add_plural(edit self, name: Str, condition: Str) {
+  category = Category.from_name(name) else :other
+  if category == :other {
+    fail Mistake { message: "expected plural zero, one, two, few or many" }
+  }
+
+  @check_setting(is_set: @plurals.has(category))
+  @plurals[category] = Condition.parse(condition)
+}
+
 fn Parser.check_setting(self, is_set: Bool) {
   if is_set { fail Mistake { message: "this was already set" } }
   if not @rules.is_empty() { fail Mistake { message: "settings go above the first rule" } }
 }
 
-fn Parser.add_rule(edit self, line: Int, take tests: List<Test>, body: Str) {
-  @rules.push(Rule { line, tests, wording: read_wording(body) })
+fn Parser.add_rule(edit self, line: Line, take tests: List<Test>, forms: [Line]) {
+  wording = if forms.is_empty() { plain_wording(line.body) } else { @plural_wording(forms) }
+  @rules.push(Rule { line: line.number, tests, wording })
 }
 
 fn read_tests(text: Str) -> List<Test> {
@@ -79,23 +132,71 @@ fn read_test(edit scanner: Scanner) -> Test {
   Test { measure, from: first, below: last + 1 }
 }
 
-fn read_wording(text: Str) -> Wording {
-  if text.is_empty() { fail Mistake { message: "the wording is missing" } }
+fn plain_wording(text: Str) -> Wording {
+  pieces = read_pieces(text)
+  Wording { measure: shown_measure(pieces), other: pieces }
+}
 
-  var scanner = scan.new(text), pieces = List<Piece>()
+fn Parser.plural_wording(self, lines: [Line]) -> Wording {
+  var written = Map<Category, List<Piece>>()
+  for line in lines {
+    category = line.category() else panic("parse only passes the lines of forms")
+    if written.has(category) { fail line.error("this form was already given") }
+    written[category] = @read_form(category, line.body) catch e { fail line.error(e.message) }
+  }
+
+  var forms = List<Form>()
+  for category, condition in @plurals {
+    forms.push(Form { condition, pieces: written.get(category) else fail missing_form(category) })
+  }
+
+  other = written.get(:other) else fail missing_form(:other)
+  Wording { measure: shown_measure(forms.flat_map(form => form.pieces) + other), forms, other }
+}
+
+fn missing_form(category: Category) -> Mistake {
+  Mistake { message: "the form \"{category.name}\" is missing" }
+}
+
+fn Parser.read_form(self, category: Category, text: Str) -> List<Piece> {
+  condition = @plurals.get(category)
+  if condition is none and category != :other {
+    fail Mistake { message: "there's no \"plural {category.name}\" setting" }
+  }
+
+  // Russian's "one" also takes 21, so "a minute ago" would be wrong there. This also keeps the
+  // search for an expiry short, since a label can't outlast many counts.
+  pieces = read_pieces(text)
+  if shown_measure(pieces) is none and not (condition?.is_single_number() else false) {
+    fail Mistake { message: "this form must show its count, since it stands for several numbers" }
+  }
+
+  pieces
+}
+
+fn shown_measure(pieces: [Piece]) -> Measure? {
   var shown: Measure? = none
-  loop {
-    words = scanner.eat_until_one_of(braces)
-    if not words.is_empty() { pieces.push(:literal(words)) }
-    if scanner.is_at_end() { return Wording { measure: shown, pieces } }
-
-    measure = syntax.measure_named(read_placeholder(edit scanner))
+  for piece in pieces {
+    :count(measure) = piece else continue
     if shown is some(other) and other != measure {
       fail Mistake { message: "a rule can't show both {other.name} and {measure.name}" }
     }
 
     shown = measure
-    pieces.push(:count)
+  }
+
+  shown
+}
+
+fn read_pieces(text: Str) -> List<Piece> {
+  if text.is_empty() { fail Mistake { message: "the wording is missing" } }
+
+  var scanner = scan.new(text), pieces = List<Piece>()
+  loop {
+    words = scanner.eat_until_one_of(braces)
+    if not words.is_empty() { pieces.push(:literal(words)) }
+    if scanner.is_at_end() { return pieces }
+    pieces.push(:count(syntax.measure_named(read_placeholder(edit scanner))))
   }
 }
 

@@ -14,12 +14,12 @@ test "a ladder keeps its rules in order, with their lines" {
     Rule {
       line: 4,
       tests: [Test { measure: :days, below: 2 }],
-      wording: Wording { measure: none, pieces: [:literal("at 9:00 #1")] },
+      wording: Wording { measure: none, other: [:literal("at 9:00 #1")] },
     },
     Rule {
       line: 5,
       tests: [],
-      wording: Wording { measure: :weeks, pieces: [:count, :literal("w")] },
+      wording: Wording { measure: :weeks, other: [:count(:weeks), :literal("w")] },
     },
   ]
   expect parse("").week_start == :monday
@@ -59,4 +59,38 @@ test "a mistake in a wording or a setting is reported with its line" {
     == "1: expected a day of the week in English, such as sunday"
   expect mistake_in("week starts: monday\nweek starts: sunday") == "2: this was already set"
   expect mistake_in("otherwise: x\nweek starts: sunday") == "2: settings go above the first rule"
+}
+
+test "a count takes the first form that its language lists for it" {
+  ladder = parse("""
+    plural two: n = 2
+    plural few: n % 10 = 2..4
+    otherwise:
+      other: \{days} other
+      few: \{days} few
+      two: a pair
+    """)
+  counts: List<post.Count> = [1, 2, 3, 22, -2]
+  expect counts.map(count => ladder.rules[0].wording.render(count))
+    == ["1 other", "a pair", "3 few", "22 few", "-2 other"]
+}
+
+fn mistake_in_forms(forms: [Str]) -> Text {
+  mistake_in("plural one: n % 10 = 1\notherwise:\n{forms.join("\n")}")
+}
+
+test "plural forms must fit the language" {
+  expect mistake_in_forms([`other: {days}`]) == `2: the form "one" is missing`
+  expect mistake_in_forms([`one: {days}`]) == `2: the form "other" is missing`
+  expect mistake_in_forms([`few: {days}`]) == `3: there's no "plural few" setting`
+  expect mistake_in_forms([`one: {days}`, `one: {days}`]) == "4: this form was already given"
+  expect mistake_in_forms([`one: {days}`, `other: {hours}`])
+    == "2: a rule can't show both days and hours"
+  expect mistake_in_forms([each("one: a day", "other: days")])
+    == "3: this form must show its count, since it stands for several numbers"
+  expect mistake_in("otherwise: x\none: y")
+    == "2: a plural form goes below a rule that has nothing after its colon"
+  expect mistake_in(each("plural other: n = 1", "plural dual: n = 2"))
+    == "1: expected plural zero, one, two, few or many"
+  expect mistake_in("plural one: n = 1\nplural one: n = 2") == "2: this was already set"
 }
