@@ -45,7 +45,7 @@ pub fn Rule.shown_count(self, post: Post, now: Instant) -> Count {
 }
 
 pub fn Rule.label(self, post: Post, now: Instant) -> Text {
-  @wording.render(@shown_count(post, now))
+  @wording.render(@shown_count(post, now), post.viewer.to_local(clock.moment(post.at)))
 }
 
 // Returns none in a gap, where no rule matches.

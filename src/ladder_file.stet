@@ -4,7 +4,7 @@ import ./ladder { Ladder, Rule, Test }
 import ./plural { Category, Condition }
 import ./post { Measure, Weekday }
 import ./syntax { Mistake, expected, name_chars, read_number, read_range }
-import ./wording { Form, Piece, Wording }
+import ./wording { Form, MonthNames, Piece, WeekdayNames, Wording }
 
 pub data ParseError { line: Int, message: Text }
 
@@ -14,6 +14,8 @@ type Parser {
   rules: List<Rule> = [],
   week_start: Weekday? = none,
   plurals: Map<Category, Condition> = Map(),
+  weekday_names: WeekdayNames? = none,
+  month_names: MonthNames? = none,
 }
 
 pub fn parse(source: Str) -> Ladder fails ParseError {
@@ -76,6 +78,8 @@ fn Parser.read_line(edit self, line: Line, forms: [Line]) {
     ["when", ..] => @add_rule(line, read_tests(line.head.trim_prefix("when")), forms)
     ["otherwise"] => @add_rule(line, [], forms)
     ["week", "starts"] => @set_week_start(line.body)
+    ["weekday", "names"] => @set_weekday_names(line.body)
+    ["month", "names"] => @set_month_names(line.body)
     ["plural", name] => @add_plural(name, line.body)
     else => fail Mistake { message: "\"{line.head}\" isn't a rule or a setting" }
   }
@@ -85,6 +89,25 @@ fn Parser.set_week_start(edit self, name: Str) {
   @check_setting(is_set: @week_start is not none)
   @week_start = Weekday.from_name(name.lower_ascii())
     else fail Mistake { message: "expected a day of the week in English, such as sunday" }
+}
+
+fn Parser.set_weekday_names(edit self, text: Str) {
+  @check_setting(is_set: @weekday_names is not none)
+  @weekday_names = read_names(text, 7)
+}
+
+fn Parser.set_month_names(edit self, text: Str) {
+  @check_setting(is_set: @month_names is not none)
+  @month_names = read_names(text, 12)
+}
+
+fn read_names(text: Str, count: Int) -> List<Text> {
+  names: List<Text> = text.split(',').map(name => "{name.trim()}")
+  if names.size != count or names.any(name => name.is_empty()) {
+    fail Mistake { message: "expected {count} names, with commas between them" }
+  }
+
+  names
 }
 
 fn Parser.add_plural(edit self, name: Str, condition: Str) {
@@ -103,7 +126,7 @@ fn Parser.check_setting(self, is_set: Bool) {
 }
 
 fn Parser.add_rule(edit self, line: Line, take tests: List<Test>, forms: [Line]) {
-  wording = if forms.is_empty() { plain_wording(line.body) } else { @plural_wording(forms) }
+  wording = if forms.is_empty() { @plain_wording(line.body) } else { @plural_wording(forms) }
   @rules.push(Rule { line: line.number, tests, wording })
 }
 
@@ -132,8 +155,8 @@ fn read_test(edit scanner: Scanner) -> Test {
   Test { measure, from: first, below: last + 1 }
 }
 
-fn plain_wording(text: Str) -> Wording {
-  pieces = read_pieces(text)
+fn Parser.plain_wording(self, text: Str) -> Wording {
+  pieces = @read_pieces(text)
   Wording { measure: shown_measure(pieces), other: pieces }
 }
 
@@ -160,13 +183,11 @@ fn missing_form(category: Category) -> Mistake {
 
 fn Parser.read_form(self, category: Category, text: Str) -> List<Piece> {
   condition = @plurals.get(category)
-  if condition is none and category != :other {
-    fail Mistake { message: "there's no \"plural {category.name}\" setting" }
-  }
+  if condition is none and category != :other { fail missing_setting("plural {category.name}") }
 
   // Russian's "one" also takes 21, so "a minute ago" would be wrong there. This also keeps the
   // search for an expiry short, since a label can't outlast many counts.
-  pieces = read_pieces(text)
+  pieces = @read_pieces(text)
   if shown_measure(pieces) is none and not (condition?.is_single_number() else false) {
     fail Mistake { message: "this form must show its count, since it stands for several numbers" }
   }
@@ -188,7 +209,7 @@ fn shown_measure(pieces: [Piece]) -> Measure? {
   shown
 }
 
-fn read_pieces(text: Str) -> List<Piece> {
+fn Parser.read_pieces(self, text: Str) -> List<Piece> {
   if text.is_empty() { fail Mistake { message: "the wording is missing" } }
 
   var scanner = scan.new(text), pieces = List<Piece>()
@@ -196,9 +217,23 @@ fn read_pieces(text: Str) -> List<Piece> {
     words = scanner.eat_until_one_of(braces)
     if not words.is_empty() { pieces.push(:literal(words)) }
     if scanner.is_at_end() { return pieces }
-    pieces.push(:count(syntax.measure_named(read_placeholder(edit scanner))))
+    pieces.push(@piece_named(read_placeholder(edit scanner)))
   }
 }
+
+fn Parser.piece_named(self, name: Str) -> Piece {
+  part = name.strip_prefix("posted.") else return :count(syntax.measure_named(name))
+  match part {
+    "time" => :posted_time
+    "weekday" => :posted_weekday(@weekday_names else fail missing_setting("weekday names"))
+    "day" => :posted_day
+    "month" => :posted_month(@month_names else fail missing_setting("month names"))
+    "year" => :posted_year
+    else => fail Mistake { message: "expected time, weekday, day, month or year after \"posted.\"" }
+  }
+}
+
+fn missing_setting(name: Str) -> Mistake { Mistake { message: "there's no \"{name}\" setting" } }
 
 const braces = ascii_set("\{}")
 

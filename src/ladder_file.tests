@@ -1,3 +1,5 @@
+import zone
+
 fn mistake_in(source: Str) -> Text {
   _ = parse(source) catch e { return "{e.line}: {e.message}" }
   "no mistake"
@@ -70,8 +72,9 @@ test "a count takes the first form that its language lists for it" {
       few: \{days} few
       two: a pair
     """)
+  posted = zone.Zone.new_utc().to_local(Moment.epoch())
   counts: List<post.Count> = [1, 2, 3, 22, -2]
-  expect counts.map(count => ladder.rules[0].wording.render(count))
+  expect counts.map(count => ladder.rules[0].wording.render(count, posted))
     == ["1 other", "a pair", "3 few", "22 few", "-2 other"]
 }
 
@@ -93,4 +96,14 @@ test "plural forms must fit the language" {
   expect mistake_in(each("plural other: n = 1", "plural dual: n = 2"))
     == "1: expected plural zero, one, two, few or many"
   expect mistake_in("plural one: n = 1\nplural one: n = 2") == "2: this was already set"
+}
+
+test "a post's date needs its language's names" {
+  expect mistake_in(`otherwise: {posted.weekday}`) == `1: there's no "weekday names" setting`
+  expect mistake_in(`otherwise: {posted.month}`) == `1: there's no "month names" setting`
+  expect mistake_in(`otherwise: {posted.hour}`)
+    == `1: expected time, weekday, day, month or year after "posted."`
+  expect mistake_in(each("weekday names: a, b", "weekday names: a, b, c, d, e, f,"))
+    == "1: expected 7 names, with commas between them"
+  expect mistake_in("month names: a") == "1: expected 12 names, with commas between them"
 }

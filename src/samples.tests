@@ -1,0 +1,34 @@
+// The ladders that come with the program.
+import ./helpers { instant, zone_named }
+import ./ladder_file
+
+pub const english: Str = embed "../ladders/en.ladder"
+pub const russian: Str = embed "../ladders/ru.ladder"
+
+// The label of a post from Saturday 7 March 2026, at 23:05 in the viewer's New York.
+fn label_after(source: Str, wait: Duration) -> Text? {
+  ladder = ladder_file.parse(source)
+  viewer = zone_named("America/New_York")
+  post = ladder.post(instant("2026-03-08T04:05:00Z"), viewer)
+  ladder.label(post, post.at + wait.micros())
+}
+
+test "the English ladder shows the post's date on the viewer's clock" {
+  expect label_after(english, -5s) == "just now"
+  expect label_after(english, 1m) == "a minute ago"
+  expect label_after(english, 2h) == "2 hours ago"
+  expect label_after(english, 10h) == "yesterday"
+  expect label_after(english, 24h) == "on Saturday"
+  expect label_after(english, 24h * 21) == "3 weeks ago"
+  expect label_after(english, 24h * 40) == "last month"
+  expect label_after(english, 24h * 400) == "Mar 7, 2026"
+}
+
+test "the Russian ladder has three plural forms" {
+  expect label_after(russian, 11m) == "11 минут назад"
+  expect label_after(russian, 12m) == "12 минут назад"
+  expect label_after(russian, 21m) == "21 минуту назад"
+  expect label_after(russian, 22m) == "22 минуты назад"
+  expect label_after(russian, 25m) == "25 минут назад"
+  expect label_after(russian, 10h) == "вчера в 23:05"
+}
