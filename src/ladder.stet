@@ -105,7 +105,7 @@ pub fn Ladder.same_matches_until(self, post: Post, now: Instant) -> Deadline {
   deadline
 }
 
-fn Rule.same_match_until(self, post: Post, now: Instant) -> Deadline {
+pub fn Rule.same_match_until(self, post: Post, now: Instant) -> Deadline {
   claim now < result
   claim every later: Instant {
     if now <= later < result { @matches(post, later) == @matches(post, now) }
