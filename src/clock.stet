@@ -22,6 +22,8 @@ pub type Deadline = Int where start_of_time < it <= end_of_time
 // Days since 1 January 1970, on the viewer's calendar.
 pub type Day = Int where -719_200 <= it <= 2_932_600
 
+pub type Years = Int where 1 <= it <= 9997
+
 // Reads an RFC 3339 timestamp.
 pub fn parse(text: [u8]) -> Instant? { Instant.of((try time.parse(text)).micros()) }
 
@@ -38,6 +40,12 @@ pub fn format(viewer: Zone, at: Instant) -> Text {
 }
 
 pub fn moment(at: Instant) -> Moment { Moment.epoch() + at * 1us }
+
+// Returns the same date and time in UTC, that many years later, or none if that's out of range.
+pub fn years_after(at: Instant, years: Years) -> Instant? {
+  date = time.date(moment(at))
+  Instant.of(at + time.days_between(date, try date.plus_months(12 * years)) * micros_per_day)
+}
 
 fn offset_at(viewer: Zone, at: Instant) -> Int {
   viewer.offset_at(moment(at)).seconds * micros_per_second

@@ -8,19 +8,29 @@ import ./clock { Instant }
 import ./ladder { Ladder }
 import ./ladder_file
 import ./report
+import ./tracer { Detail, Tracer }
 
 // Labels posts by a ladder of wording rules, and tests that ladder. A POSTED time is written as
 // 2026-03-07T23:30:00-05:00. With none, they're read from standard input, one on each line.
 type Command =
   // print each post's label and its expiry
   | label(ladder: cli.File, posted: List<Text>, LabelOptions)
+  // follow each post for years, and report the ladder's faults
+  | trace(ladder: cli.File, posted: List<Text>, TraceOptions)
 
 data LabelOptions {
   zone: Text?,  // the viewer's time zone, such as Europe/Berlin (default: this machine's)
   now: Text?,   // the time of viewing (default: the present)
 }
 
+data TraceOptions {
+  zone: Text?,  // the viewer's time zone, such as Europe/Berlin (default: this machine's)
+  years: clock.Years = 5,  // how long to follow each post
+  show: Detail = :rules,  // how much to print
+}
+
 Command is cli.Cli
+TraceOptions is cli.Cli { zone as "-z --zone NAME", show as "--show" }
 LabelOptions is cli.Cli { zone as "-z --zone NAME", now as "--now TIME" }
 
 table Outcome  | exit_code: u8 {
@@ -47,6 +57,7 @@ fn main() -> u8 {
 fn run(command: Command) -> Outcome {
   match command {
     :label(file, posted, options) => label_posts(read_ladder(file), posted, options)
+    :trace(file, posted, options) => trace_posts(read_ladder(file), posted, options)
   }
 }
 
@@ -61,6 +72,24 @@ fn label_posts(ladder: Ladder, posted: [Text], options: LabelOptions) -> Outcome
   }))
 
   outcome
+}
+
+fn trace_posts(ladder: Ladder, posted: [Text], options: TraceOptions) -> Outcome {
+  viewer = find_zone(options.zone)
+  var tracer = Tracer(ladder, options.show)
+  io.with_stdout(print => {
+    for_each_post(posted, at => {
+      end = clock.years_after(at, options.years)
+        else fail BadInput { message: "a trace can't go past the year 9998" }
+      tracer.follow(ladder.post(at, viewer), end, print)
+    })
+
+    // With no posts, every rule would look unused.
+    if tracer.post_count == 0 { fail BadInput { message: "there are no posts to trace" } }
+    tracer.finish(options.years, print)
+  })
+
+  if tracer.fault_count == 0 { :clean } else { :faults_found }
 }
 
 fn read_ladder(file: cli.File) -> Ladder {

@@ -7,8 +7,18 @@ const short_ladder: Str = """
   when calendar_days >= 2: earlier
   """
 
+const patchy_ladder: Str = """
+  when calendar_days = 0: today
+  when hours < 3: lately
+  when years = 1: last year
+  """
+
 fn with_tool(scene: fn()) {
-  files: List<(Str, [u8])> = [("short", short_ladder.bytes), ("bad", "\nwhen days: x".bytes)]
+  files: List<(Str, [u8])> = [
+    ("short", short_ladder.bytes),
+    ("patchy", patchy_ladder.bytes),
+    ("bad", "\nwhen days: x".bytes),
+  ]
   scenarios.run(main, autostart: false, files: files, scene)
 }
 
@@ -65,5 +75,72 @@ test "bad input is refused with exit code 2" with scenarios {
     expect run_command("label short 2026-01-01") == refusal(not_a_time("2026-01-01"))
     expect run_command("label short", input: "\nx\n") == refusal("input line 2: {not_a_time("x")}")
     expect run_command("label").exit_code == 2
+  })
+}
+
+test "trace prints each rule's turn" with scenarios {
+  output = """
+    Posted 2026-03-07T23:30:00-05:00, traced until 2031-03-07T23:30:00-05:00
+      2026-03-07T23:30:00-05:00  line 1    0h ... 5h
+      2026-03-08T06:30:00-04:00  line 2    yesterday
+      2026-03-09T00:00:00-04:00  line 3    earlier
+
+    Traced 1 post for 5 years: 0 faults
+
+    """
+  with_tool(() => {
+    expect run_command("trace short -z America/New_York 2026-03-08T04:30:00Z")
+      == CommandResult { stdout: output }
+  })
+}
+
+test "trace reports gaps and unused rules, and exits with 1" with scenarios {
+  output = """
+    Posted 2026-01-01T00:00:00+00:00, traced until 2027-01-01T00:00:00+00:00
+      2026-01-01T00:00:00+00:00  line 1    today
+      2026-01-02T00:00:00+00:00  no rule   (gap)
+    gap: no rule matches from 2026-01-02T00:00:00+00:00 until the trace ends
+
+    unused: line 2 matches, but never wins; line 1 comes first
+    unused: line 3 never matches during the trace
+    Traced 1 post for 1 year: 3 faults
+
+    """
+  with_tool(() => {
+    expect run_command("trace patchy -z UTC --years 1 2026-01-01T00:00:00Z")
+      == CommandResult { exit_code: 1, stdout: output }
+  })
+}
+
+test "a rule is used if any post uses it" with scenarios {
+  morning = "2026-01-01T09:00:00Z"
+  night = "2026-01-01T23:00:00Z"
+  with_tool(() => {
+    expect run_command("trace patchy -z UTC {morning}").stdout.contains("unused: line 2")
+    posts = each("{morning}\n{night}", "{night}\n{morning}")
+    expect not run_command("trace patchy -z UTC", input: posts).stdout.contains("unused")
+  })
+}
+
+test "--show faults leaves out timelines, and posts that have no fault" with scenarios {
+  output = """
+    Posted 2026-01-01T09:00:00+00:00, traced until 2031-01-01T09:00:00+00:00
+    gap: no rule matches from 2026-01-01T15:00:00+00:00 until 2026-01-02T00:00:00+00:00
+
+    Traced 2 posts for 5 years: 1 fault
+
+    """
+  with_tool(() => {
+    expect run_command("trace short -z UTC --show faults 2026-01-01T23:00:00Z 2026-01-01T09:00:00Z")
+      == CommandResult { exit_code: 1, stdout: output }
+  })
+}
+
+test "trace needs a post, and years that fit" with scenarios {
+  with_tool(() => {
+    expect run_command("trace short") == refusal("there are no posts to trace")
+    expect run_command("trace short 9994-01-01T00:00:00Z")
+      == refusal("a trace can't go past the year 9998")
+    expect run_command("trace short --years 0 2026-01-01T00:00:00Z").exit_code == 2
   })
 }

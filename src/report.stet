@@ -2,12 +2,64 @@
 import ./clock { Instant }
 import ./ladder { Ladder }
 import ./post { Post }
+import ./timeline { Stretch }
+import ./usage { Usage }
 
 // The post, its label, the label's expiry and the rule that gave it, with tabs between them.
 pub fn label_row(ladder: Ladder, post: Post, now: Instant) -> Text {
   posted = clock.format(post.viewer, post.at)
-  label = ladder.label(post, now) else "(gap)"
+  label = label_at(ladder, post, now)
   expiry = ladder.expiry(post, now).map(at => clock.format(post.viewer, at)) else "never"
-  rule = ladder.winner(post, now).map(winner => "line {ladder.rules[winner].line}") else "no rule"
-  "{posted}\t{label}\t{expiry}\t{rule}\n"
+  "{posted}\t{label}\t{expiry}\t{rule_name(ladder, ladder.winner(post, now))}\n"
+}
+
+fn label_at(ladder: Ladder, post: Post, now: Instant) -> Text {
+  ladder.label(post, now) else "(gap)"
+}
+
+fn rule_name(ladder: Ladder, index: Size?) -> Text {
+  "line {ladder.rules[index else return "no rule"].line}"
+}
+
+pub fn heading(post: Post, end: Instant) -> Text {
+  "Posted {clock.format(post.viewer, post.at)}, traced until {clock.format(post.viewer, end)}\n"
+}
+
+// A stretch's start, its rule, and its first and last labels.
+pub fn stretch_row(ladder: Ladder, post: Post, stretch: Stretch) -> Text {
+  first = label_at(ladder, post, stretch.from)
+  last = label_at(ladder, post, stretch.until - 1)
+  timeline_row(ladder, post, stretch.from, if first == last { first } else { "{first} ... {last}" })
+}
+
+fn timeline_row(ladder: Ladder, post: Post, from: Instant, labels: Str) -> Text {
+  start = clock.format(post.viewer, from).pad_end(if post.at % 1_000_000 == 0 { 25 } else { 32 })
+  "  {start}  {rule_name(ladder, ladder.winner(post, from)).pad_end(8)}  {labels}\n"
+}
+
+pub fn gap(post: Post, stretch: Stretch, end: Instant) -> Text {
+  from = clock.format(post.viewer, stretch.from)
+  until: Text = if stretch.until == end {
+    "the trace ends"
+  } else {
+    clock.format(post.viewer, stretch.until)
+  }
+
+  "gap: no rule matches from {from} until {until}"
+}
+
+// Returns none for a rule that was used.
+pub fn unused(ladder: Ladder, index: Size, usage: Usage) -> Text? {
+  rule = rule_name(ladder, index)
+  match usage {
+    :never_matched => "unused: {rule} never matches during the trace"
+    :hidden(winner) =>
+      "unused: {rule} matches, but never wins; {rule_name(ladder, winner)} comes first"
+    :used => none
+  }
+}
+
+pub fn summary(fault_count: Int, post_count: Int, years: Int) -> Text {
+  faults = fault_count.with_noun("fault", "faults")
+  "Traced {post_count.with_noun("post", "posts")} for {years.with_noun("year", "years")}: {faults}\n"
 }
