@@ -1,5 +1,6 @@
 // These tests run the real main on a simulated machine.
 import server/scenarios { CommandResult, run_command }
+import ./samples
 
 const short_ladder: Str = """
   when hours < 6: \{hours}h
@@ -17,6 +18,7 @@ fn with_tool(scene: fn()) {
   files: List<(Str, [u8])> = [
     ("short", short_ladder.bytes),
     ("patchy", patchy_ladder.bytes),
+    ("flawed", samples.flawed.bytes),
     ("bad", "\nwhen days: x".bytes),
   ]
   scenarios.run(main, autostart: false, files: files, scene)
@@ -142,5 +144,27 @@ test "trace needs a post, and years that fit" with scenarios {
     expect run_command("trace short 9994-01-01T00:00:00Z")
       == refusal("a trace can't go past the year 9998")
     expect run_command("trace short --years 0 2026-01-01T00:00:00Z").exit_code == 2
+  })
+}
+
+test "trace finds a fault of each kind in the flawed sample" with scenarios {
+  output = """
+    Posted 2026-03-07T23:30:00-05:00, traced until 2031-03-07T23:30:00-05:00
+      2026-03-07T23:30:00-05:00  line 2    just now
+      2026-03-08T00:30:00-05:00  line 4    last night
+      2026-03-08T12:30:00-04:00  line 5    12h ago ... 47h ago
+      2026-03-10T00:30:00-04:00  line 6    2d ago ... 27d ago
+      2026-04-05T00:30:00-04:00  no rule   (gap)
+      2026-04-07T00:00:00-04:00  line 7    1mo ago ... 60mo ago
+    gap: no rule matches from 2026-04-05T00:30:00-04:00 until 2026-04-07T00:00:00-04:00
+    backward: at 2026-03-08T12:30:00-04:00, "12h ago" (line 5) comes after "last night" (line 4)
+
+    unused: line 3 matches, but never wins; line 2 comes first
+    Traced 1 post for 5 years: 3 faults
+
+    """
+  with_tool(() => {
+    expect run_command("trace flawed --zone America/New_York 2026-03-07T23:30:00-05:00")
+      == CommandResult { exit_code: 1, stdout: output }
   })
 }

@@ -1,4 +1,5 @@
 // The text that the commands print.
+import ./backward { Reversal }
 import ./clock { Instant }
 import ./ladder { Ladder }
 import ./post { Post }
@@ -46,6 +47,17 @@ pub fn gap(post: Post, stretch: Stretch, end: Instant) -> Text {
   }
 
   "gap: no rule matches from {from} until {until}"
+}
+
+pub fn reversal(ladder: Ladder, post: Post, found: Reversal) -> Text {
+  label = "\"{found.label.text}\" ({rule_name(ladder, found.label.rule)})"
+  earlier = "\"{found.earlier.text}\" ({rule_name(ladder, found.earlier.rule)})"
+  verb = match found.kind {
+    :reads_younger => "comes after"
+    :comes_back => "comes back after"
+  }
+
+  "backward: at {clock.format(post.viewer, found.at)}, {label} {verb} {earlier}"
 }
 
 // Returns none for a rule that was used.

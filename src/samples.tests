@@ -3,6 +3,7 @@ import ./helpers { instant, zone_named }
 import ./ladder_file
 
 pub const english: Str = embed "../ladders/en.ladder"
+pub const flawed: Str = embed "../ladders/flawed.ladder"
 pub const russian: Str = embed "../ladders/ru.ladder"
 
 // The label of a post from Saturday 7 March 2026, at 23:05 in the viewer's New York.

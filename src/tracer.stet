@@ -1,4 +1,5 @@
 // Traces posts one after another, and prints their timelines and the ladder's faults.
+import ./backward
 import ./clock { Instant }
 import ./ladder { Ladder }
 import ./post { Post }
@@ -29,6 +30,10 @@ pub fn Tracer.follow<E>(edit self, post: Post, end: Instant, print: fn([u8]) fai
   var faults = List<Text>()
   for stretch in stretches {
     if stretch.winner is none { faults.push(report.gap(post, stretch, end)) }
+  }
+
+  for found in backward.find(@ladder, post, stretches) {
+    faults.push(report.reversal(@ladder, post, found))
   }
 
   @post_count += 1

@@ -1,0 +1,69 @@
+import ./helpers { instant, zone_named }
+import ./ladder_file
+import ./samples
+
+// The reversals in a post's first five years, by default for a post made late one evening.
+fn reversals(
+  lines: [Str],
+  zone_name: Str = "America/New_York",
+  posted: Str = "2026-03-07T23:30:00-05:00",
+) -> List<Text> {
+  ladder = ladder_file.parse(lines.join("\n"))
+  viewer = zone_named(zone_name)
+  post = ladder.post(instant(posted), viewer)
+  end = clock.years_after(post.at, 5) else panic("out of range")
+  find(ladder, post, timeline.stretches(ladder, post, end))
+    .map(found => "{found.earlier.text}, {found.label.text}: {found.kind}")
+}
+
+test "a count that falls runs backward" {
+  expect reversals([`when hours < 30: {calendar_days} days`, `otherwise: {days} days`])
+    == ["2 days, 1 days: reads_younger"]
+}
+
+test "a count of 0 runs backward after any age" {
+  expect reversals([`when weeks < 4: {weeks} weeks`, `otherwise: {months} months`])
+    == ["3 weeks, 0 months: reads_younger"]
+}
+
+test "words with no count are read by their rule's largest unit" {
+  ladder: List<Str> = ["when hours < 3 and calendar_days = 1: last night", `otherwise: {hours}h`]
+  expect reversals(ladder) == ["last night, 3h: reads_younger"]
+  expect reversals([`when hours < 5: {hours}h`, "when calendar_years = 0: this year"]) == []
+  expect reversals([`when days < 9: {days}d`, "when years < 999999999999: ever"]) == []
+}
+
+test "a gap or a vague label doesn't hide a step back" {
+  ladder: List<Str> = [
+    "when calendar_days = 1 and hours < 3: yesterday",
+    `when hours >= 5: {hours}h`,
+  ]
+  expect reversals(ladder) == ["yesterday, 5h: reads_younger"]
+  expect reversals(ladder + ["when hours >= 1: a while ago"]) == ["yesterday, 5h: reads_younger"]
+  expect reversals(ladder + ["when hours < 5: recently"]) == ["yesterday, recently: reads_younger"]
+}
+
+test "a label that comes back runs backward, unless only a gap came between" {
+  expect reversals(["when calendar_days = 1: yesterday", "when days < 7: this week"])
+    == ["yesterday, this week: comes_back"]
+  expect reversals(["when days < 1: lately", "when days > 1: lately"]) == []
+}
+
+test "clocks that go back over midnight are reported once" {
+  ladder: List<Str> = ["when calendar_days = 0: today", "when calendar_days = 1: yesterday"]
+  expect reversals(ladder, "America/St_Johns", "2010-11-06T12:00:00-02:30")
+    == ["yesterday, today: reads_younger"]
+}
+
+test "neither the order of the rules nor a rounder label is a fault" {
+  oldest_first: List<Str> = [
+    `when days >= 1: {days}d`,
+    `when hours >= 1: {hours}h`,
+    "otherwise: now",
+  ]
+  expect reversals(oldest_first) == []
+
+  rounder: List<Str> = [`when hours < 30: {hours}h`, "when calendar_days = 1: yesterday"]
+  expect reversals(rounder, "UTC", "2026-01-01T01:00:00Z") == []
+  expect reversals([each(samples.english, samples.russian)]) == []
+}
