@@ -168,3 +168,26 @@ test "trace finds a fault of each kind in the flawed sample" with scenarios {
       == CommandResult { exit_code: 1, stdout: output }
   })
 }
+
+test "--show labels lists every change" with scenarios {
+  output = """
+    Posted 2026-11-01T00:30:00-04:00, traced until 2031-11-01T00:30:00-04:00
+      2026-11-01T00:30:00-04:00  line 1    0h
+      2026-11-01T01:30:00-04:00  line 1    1h
+      2026-11-01T01:30:00-05:00  line 1    2h
+      2026-11-01T02:30:00-05:00  line 1    3h
+      2026-11-01T03:30:00-05:00  line 1    4h
+      2026-11-01T04:30:00-05:00  line 1    5h
+      2026-11-01T05:30:00-05:00  no rule   (gap)
+      2026-11-02T00:00:00-05:00  line 2    yesterday
+      2026-11-03T00:00:00-05:00  line 3    earlier
+    gap: no rule matches from 2026-11-01T05:30:00-05:00 until 2026-11-02T00:00:00-05:00
+
+    Traced 1 post for 5 years: 1 fault
+
+    """
+  with_tool(() => {
+    expect run_command("trace short -z America/New_York --show labels 2026-11-01T04:30:00Z")
+      == CommandResult { exit_code: 1, stdout: output }
+  })
+}

@@ -33,6 +33,10 @@ pub fn stretch_row(ladder: Ladder, post: Post, stretch: Stretch) -> Text {
   timeline_row(ladder, post, stretch.from, if first == last { first } else { "{first} ... {last}" })
 }
 
+pub fn change_row(ladder: Ladder, post: Post, now: Instant) -> Text {
+  timeline_row(ladder, post, now, label_at(ladder, post, now))
+}
+
 fn timeline_row(ladder: Ladder, post: Post, from: Instant, labels: Str) -> Text {
   start = clock.format(post.viewer, from).pad_end(if post.at % 1_000_000 == 0 { 25 } else { 32 })
   "  {start}  {rule_name(ladder, ladder.winner(post, from)).pad_end(8)}  {labels}\n"

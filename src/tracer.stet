@@ -10,6 +10,7 @@ import ./usage { Usage }
 pub type Detail =
   | faults  // only the faults
   | rules   // also each rule's turn
+  | labels  // also every change of label
 
 pub type Tracer {
   ladder: read Ladder,
@@ -44,6 +45,13 @@ pub fn Tracer.follow<E>(edit self, post: Post, end: Instant, print: fn([u8]) fai
   match @detail {
     :faults => {}
     :rules => for stretch in stretches { print(report.stretch_row(@ladder, post, stretch)) }
+    :labels => {
+      var now = post.at
+      while now < end {
+        print(report.change_row(@ladder, post, now))
+        now = @ladder.expiry(post, now) else break
+      }
+    }
   }
 
   for fault in faults { print("{fault}\n") }
