@@ -1,4 +1,8 @@
 import zone
+import ./clock
+import ./helpers
+import ./samples
+import ./timeline
 
 fn mistake_in(source: Str) -> Text {
   _ = parse(source) catch e { return "{e.line}: {e.message}" }
@@ -106,4 +110,27 @@ test "a post's date needs its language's names" {
   expect mistake_in(each("weekday names: a, b", "weekday names: a, b, c, d, e, f,"))
     == "1: expected 7 names, with commas between them"
   expect mistake_in("month names: a") == "1: expected 12 names, with commas between them"
+}
+
+test "a damaged ladder is refused or else works" (
+  position: u16,
+  new_byte: u8?,
+  posted: clock.Instant,
+) {
+  var damaged = copy each(samples.english, samples.russian).bytes
+  index = Int(position) % damaged.size
+  if new_byte is some(byte) { damaged[index] = byte } else { damaged.truncate(index) }
+  source = damaged.utf8_lossy()
+  ladder = parse(source) catch e {
+    expect 1 <= e.line <= source.lines().size
+    return
+  }
+
+  viewer = helpers.zone_named("America/St_Johns")
+  post = ladder.post(posted, viewer)
+  stretches = timeline.stretches(ladder, post, clock.years_after(posted, 2) else clock.end_of_time)
+  for stretch in stretches {
+    expect (ladder.label(post, stretch.from) is none) == (stretch.winner is none)
+    expect (ladder.expiry(post, stretch.from) else clock.end_of_time) > stretch.from
+  }
 }

@@ -1,0 +1,18 @@
+#!/bin/sh
+# Runs a long feed and the longest traces through the built program, $PROGRAM.
+set -e
+
+printf 'when calendar_days = 1: yesterday\notherwise: earlier\n' > ladder
+yes 2026-03-07T23:30:00-05:00 | head -n 1000000 > posts
+"$PROGRAM" label ladder -z America/New_York --now 2026-03-10T12:00:00Z < posts > out
+[ "$(grep -c '	earlier	never	line 2$' out)" = 1000000 ]
+
+trace_all_time() {
+  echo "otherwise: {$1}" > ladder
+  "$PROGRAM" trace ladder -z America/New_York --years 9997 0001-01-01T12:00:00Z > out
+  grep -q " 0 \.\.\. $2\$" out
+}
+
+# Those years have 3,651,329 days.
+trace_all_time calendar_days 3651329
+trace_all_time seconds $((3651329 * 86400 - 1))
