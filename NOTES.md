@@ -15,3 +15,20 @@
 4. When several rules match, the first one listed wins.
 5. A count gets the plural form that its language gives it.
 6. A trace misses no gap, however short, and never calls a rule unused if it gave a label.
+
+## Other rules
+- Times are kept to the microsecond, in the years 1 to 9998 in UTC. An expiry of `never` means that
+  the label doesn't change in those years.
+- Times are printed on the viewer's clock, or in UTC where the zone's offset isn't in whole minutes.
+- `--zone` uses the zone database that's built into the program, so rebuild it when a country changes
+  its clocks. The machine's own zone comes from TZ or the machine's files.
+- A label doesn't expire when another rule takes over with the same words. Going into a gap or out of
+  one is a change.
+- A negative count takes the plural form `other`. If two forms fit a count, the one set first wins.
+- A trace begins at the post, so a rule for posts from the future alone, such as `seconds < 0`, is
+  reported as unused. It ends just before the same time in UTC, `--years` later.
+- A label that comes back isn't a fault if only a gap came between, or if it reads as older than the
+  label that it replaces. When labels are compared, a month or a year has its average length.
+- A bad timestamp stops the run. The output for the posts before it is still printed.
+- A number in a ladder has at most 12 digits. A wording can't hold a literal brace or a control
+  character.
