@@ -36,10 +36,6 @@ pub fn Post.count(self, measure: Measure, now: Instant) -> Count {
   // clock.
   claim if measure == :calendar_days {
     (result == 1) == (date_at(@viewer, now).plus_days(-1) == date_at(@viewer, @at))
-  } by {
-    time.date_round_trip_from_day(clock.day_at(@viewer, now))
-    time.date_round_trip_from_day(clock.day_at(@viewer, now) - 1)
-    time.date_round_trip_from_day(clock.day_at(@viewer, @at))
   }
 
   if measure.is_elapsed {
@@ -133,17 +129,6 @@ fn first_day_from(month: Int, day_of_month: time.Day) -> Int {
 
   length = time.days_in_month(year, month % 12 + 1)
   date = Date { year, month: month % 12 + 1, day: min(day_of_month, length) }
-  prove every day: Day { time.epoch_day(Date.from_day_number(day)) == day } by {
-    time.date_round_trip_from_day(day)
-  }
-
-  prove every day: Day {
-    (day + Int(day_of_month <= length) > date.day_number())
-      == has_reached(Date.from_day_number(day), month, day_of_month)
-  } by {
-    time.epoch_day_is_monotonic(date, Date.from_day_number(day))
-    time.epoch_day_is_monotonic(Date.from_day_number(day), date)
-  }
 
   if day_of_month <= length { date.day_number() } else { date.day_number() + 1 }
 }

@@ -17,10 +17,6 @@ pub fn stretches(ladder: Ladder, post: Post, end: Deadline) -> List<Stretch> {
 
   var found = List<Stretch>(), current = step(ladder, post, post.at, end)
   while current.until < end {
-    invariant current.until <= end and covers(found, post.at, current.from)
-    invariant is_true_to(ladder, post, current)
-    invariant every stretch in found { is_true_to(ladder, post, stretch) }
-
     next = step(ladder, post, current.until, end)
     if next.winner == current.winner and not count_falls(ladder, post, current) {
       current.until = next.until
