@@ -38,6 +38,9 @@ pub fn Post.count(self, measure: Measure, now: Instant) -> Count {
     (result == 1) == (date_at(@viewer, now).plus_days(-1) == date_at(@viewer, @at))
   }
 
+  // Each measure counts what README.md says it does.
+  claim is_age(self, measure, now, result)
+
   if measure.is_elapsed {
     return (now - @at).floor_div(measure.seconds_long * micros_per_second)
   }
@@ -46,6 +49,57 @@ pub fn Post.count(self, measure: Measure, now: Instant) -> Count {
 }
 
 spec fn date_at(viewer: Zone, at: Instant) -> Date { viewer.to_local(clock.moment(at)).date }
+
+// What each measure means. This takes its units and dates from std, and none from the code above.
+spec fn is_age(post: Post, measure: Measure, now: Instant, count: Int) -> Bool {
+  elapsed = now - post.at
+  posted = date_at(post.viewer, post.at)
+  today = date_at(post.viewer, now)
+  match measure {
+    :seconds => is_whole(count, 1s.micros(), elapsed)
+    :minutes => is_whole(count, 1m.micros(), elapsed)
+    :hours => is_whole(count, 1h.micros(), elapsed)
+    :days => is_whole(count, 24h.micros(), elapsed)
+    :weeks => is_whole(count, 7 * 24h.micros(), elapsed)
+    :months => has_aged(posted, today, count) and not has_aged(posted, today, count + 1)
+    :years => has_aged(posted, today, 12 * count) and not has_aged(posted, today, 12 * (count + 1))
+    :calendar_days => count == time.days_between(posted, today)
+    :calendar_weeks => time.days_between(posted, today)
+      == 7 * count + place_in_week(today, post.week_start) - place_in_week(posted, post.week_start)
+    :calendar_months => count == months_turned(posted, today)
+    :calendar_years => count == today.year - posted.year
+  }
+}
+
+// Whether `count` whole units fit in `elapsed`, and no more.
+spec fn is_whole(count: Int, unit: Int, elapsed: Int) -> Bool {
+  count * unit <= elapsed < (count + 1) * unit
+}
+
+// Whether the calendar has reached the post's day of the month, that many months on.
+spec fn has_aged(posted: Date, today: Date, months: Int) -> Bool {
+  turned = months_turned(posted, today)
+  turned > months or (turned == months and today.day >= posted.day)
+}
+
+spec fn months_turned(posted: Date, today: Date) -> Int {
+  12 * (today.year - posted.year) + today.month - posted.month
+}
+
+// Returns 0 for the day that starts the week, and 6 for the one that ends it.
+spec fn place_in_week(date: Date, week_start: Weekday) -> Int {
+  first = match week_start {
+    :monday => 1
+    :tuesday => 2
+    :wednesday => 3
+    :thursday => 4
+    :friday => 5
+    :saturday => 6
+    :sunday => 7
+  }
+
+  (date.weekday() - first).floor_mod(7)
+}
 
 // Returns a deadline before which the count stays on the same side of `threshold`. It may be early,
 // but is never late.
@@ -74,6 +128,9 @@ pub fn Post.same_side_until(
 
 fn calendar_count(measure: Measure, week_start: Weekday, posted: Day, today: Day) -> Count {
   require not measure.is_elapsed
+  claim if measure == :calendar_weeks {
+    7 * result == start_of_week(today, week_start) - start_of_week(posted, week_start)
+  }
 
   from = Date.from_day_number(posted)
   to = Date.from_day_number(today)
@@ -111,6 +168,8 @@ fn first_day_with(measure: Measure, week_start: Weekday, posted: Day, threshold:
 }
 
 fn start_of_week(day: Day, week_start: Weekday) -> Int {
+  claim result == day - place_in_week(Date.from_day_number(day), week_start)
+
   day - (day + Int(Weekday.thursday) - Int(week_start)).floor_mod(7)  // Day 0 was a Thursday.
 }
 
