@@ -7,6 +7,14 @@ import ./wording { Wording }
 // Passes when the count is at least `from` and less than `below`.
 pub data Test { measure: Measure, from: Threshold? = none, below: Threshold? = none }
 
+// A test as a ladder's file writes it: `< n`, `<= n`, `>= n`, `> n` or `= first..last`.
+pub type Comparison =
+  | less_than(Count)
+  | at_most(Count)
+  | at_least(Count)
+  | more_than(Count)
+  | between(first: Count, last: Count)
+
 // A rule matches when all of its tests pass. `line` is where it stands in the ladder's file.
 pub data Rule { line: Int, tests: List<Test>, wording: Wording }
 
@@ -16,12 +24,43 @@ pub fn Ladder.post(self, at: Instant, viewer: Zone) -> Post {
   Post { at, viewer, week_start: @week_start }
 }
 
+pub fn Test.new(measure: Measure, comparison: Comparison) -> Test {
+  // It allows just the counts that the comparison names.
+  claim result.measure == measure
+  claim every count: Count {
+    result.allows(count) == match comparison {
+      :less_than(number) => count < number
+      :at_most(number) => count <= number
+      :at_least(number) => count >= number
+      :more_than(number) => count > number
+      :between(first, last) => first <= count <= last
+    }
+  }
+
+  match comparison {
+    :less_than(number) => Test { measure, below: number }
+    :at_most(number) => Test { measure, below: number + 1 }
+    :at_least(number) => Test { measure, from: number }
+    :more_than(number) => Test { measure, from: number + 1 }
+    :between(first, last) => Test { measure, from: first, below: last + 1 }
+  }
+}
+
+pub spec fn Test.allows(self, count: Count) -> Bool {
+  (@from else Int.min_value()) <= count < (@below else Int.max_value())
+}
+
 fn Test.passes(self, post: Post, now: Instant) -> Bool {
+  claim result == @allows(post.count(@measure, now))
+
   count = post.count(@measure, now)
   (@from is not some(from) or count >= from) and (@below is not some(below) or count < below)
 }
 
 pub fn Rule.matches(self, post: Post, now: Instant) -> Bool {
+  // It matches just when the count of each of its tests is in that test's range.
+  claim result == every test in @tests { test.allows(post.count(test.measure, now)) }
+
   @tests.all(test => test.passes(post, now))
 }
 

@@ -1,6 +1,6 @@
 // Reads a ladder from its file, whose every line is `head: body`. README.md describes the format.
 import scan { Scanner }
-import ./ladder { Ladder, Rule, Test }
+import ./ladder { Comparison, Ladder, Rule, Test }
 import ./plural { Category, Condition }
 import ./post { Measure, Weekday }
 import ./syntax { Mistake, expected, name_chars, read_number, read_range }
@@ -141,18 +141,18 @@ fn read_tests(text: Str) -> List<Test> {
 fn read_test(edit scanner: Scanner) -> Test {
   name = scanner.eat_word(name_chars)
   if name.is_empty() { fail expected("a measure", edit scanner) }
-  measure = syntax.measure_named(name)
-  if scanner.eat_token("<=") {
-    return Test { measure, below: read_number(edit scanner) + 1 }
-  }
+  Test(syntax.measure_named(name), read_comparison(edit scanner))
+}
 
-  if scanner.eat_token("<") { return Test { measure, below: read_number(edit scanner) } }
-  if scanner.eat_token(">=") { return Test { measure, from: read_number(edit scanner) } }
-  if scanner.eat_token(">") { return Test { measure, from: read_number(edit scanner) + 1 } }
+fn read_comparison(edit scanner: Scanner) -> Comparison {
+  if scanner.eat_token("<=") { return :at_most(read_number(edit scanner)) }
+  if scanner.eat_token("<") { return :less_than(read_number(edit scanner)) }
+  if scanner.eat_token(">=") { return :at_least(read_number(edit scanner)) }
+  if scanner.eat_token(">") { return :more_than(read_number(edit scanner)) }
   if not scanner.eat_token("=") { fail expected("<, <=, =, >= or >", edit scanner) }
 
   (first, last) = read_range(edit scanner)
-  Test { measure, from: first, below: last + 1 }
+  :between(first, last)
 }
 
 fn Parser.plain_wording(self, text: Str) -> Wording {
