@@ -168,13 +168,27 @@ fn Parser.plural_wording(self, lines: [Line]) -> Wording {
     written[category] = @read_form(category, line.body) catch e { fail line.error(e.message) }
   }
 
+  forms = @forms_of(written)
+  other = written.get(:other) else fail missing_form(:other)
+  Wording { measure: shown_measure(forms.flat_map(form => form.pieces) + other), forms, other }
+}
+
+fn Parser.forms_of(self, written: Map<Category, List<Piece>>) -> List<Form> {
+  // Each of the language's conditions gets the words that were written for it, and they keep the
+  // order in which they were set.
+  claim succeeds == every category, _ in @plurals { written.has(category) }
+  claim if succeeds {
+    result.size == @plurals.size and every index, plural in @plurals.entry_list() {
+      result[index].condition == plural.value and written.get(plural.key) == result[index].pieces
+    }
+  }
+
   var forms = List<Form>()
   for category, condition in @plurals {
     forms.push(Form { condition, pieces: written.get(category) else fail missing_form(category) })
   }
 
-  other = written.get(:other) else fail missing_form(:other)
-  Wording { measure: shown_measure(forms.flat_map(form => form.pieces) + other), forms, other }
+  forms
 }
 
 fn missing_form(category: Category) -> Mistake {

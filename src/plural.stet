@@ -14,6 +14,8 @@ data Relation { modulus: Modulus?, is_negated: Bool, ranges: List<(Count, Count)
 pub type Condition { alternatives: List<List<Relation>> }
 
 pub fn Condition.holds(self, count: Count) -> Bool {
+  claim result == @fits(count)
+
   count >= 0 and @alternatives.any(relations => relations.all(relation => relation.holds(count)))
 }
 
@@ -22,8 +24,27 @@ fn Relation.holds(self, count: Count) -> Bool {
   @ranges.any(((first, last)) => first <= value <= last) != @is_negated
 }
 
+// What CLDR's syntax means. A negative count fits no condition.
+pub spec fn Condition.fits(self, count: Count) -> Bool {
+  count >= 0 and any relations in @alternatives {
+    every relation in relations {
+      value = if relation.modulus is some(modulus) { count.floor_mod(modulus) } else { count }
+      if relation.is_negated {
+        every range in relation.ranges { value < range.0 or value > range.1 }
+      } else {
+        any range in relation.ranges { range.0 <= value <= range.1 }
+      }
+    }
+  }
+}
+
 // Whether it has the form `n = 2`, so that a reader can tell the count from the words alone.
 pub fn Condition.is_single_number(self) -> Bool {
+  // Such words are never shown for two different counts.
+  claim every one: Count, another: Count {
+    if result and @fits(one) and @fits(another) { one == another }
+  }
+
   [[relation]] = @alternatives else return false
   [(first, last)] = relation.ranges else return false
   relation.modulus is none and not relation.is_negated and first == last

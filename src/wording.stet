@@ -15,16 +15,32 @@ pub type Piece =
   | posted_month(MonthNames)
   | posted_year
 
+// A form may only leave out the count if it stands for a single number.
 pub data Form { condition: Condition, pieces: List<Piece> }
+  where shows_count(pieces) or condition.is_single_number()
 
 // A count takes the first form whose condition holds, or else `other`. `measure` is the one whose
 // count the wording shows, if it shows one.
 pub data Wording { measure: Measure?, forms: List<Form> = [], other: List<Piece> }
 
+fn shows_count(pieces: [Piece]) -> Bool { pieces.any(piece => piece is :count(_)) }
+
+fn Wording.pieces_for(self, count: Count) -> [Piece] {
+  // A count takes the first form that fits it, and `other` only if none does.
+  claim every index, form in @forms {
+    is_first = every earlier in 0..index { not @forms[earlier].condition.fits(count) }
+    if is_first and form.condition.fits(count) { result == form.pieces }
+  }
+
+  claim if every form in @forms { not form.condition.fits(count) } { result == @other }
+
+  form = @forms.first_where(each => each.condition.holds(count)) else return @other
+  form.pieces
+}
+
 pub fn Wording.render(self, count: Count, posted: LocalTime) -> Text {
-  form = @forms.first_where(each => each.condition.holds(count))
   var text = ""
-  for piece in if form is some(found) { found.pieces } else { @other } {
+  for piece in @pieces_for(count) {
     match piece {
       :literal(words) => text.add(words)
       :count(_) => text.add("{count}")
