@@ -80,15 +80,39 @@ pub fn Ladder.winner(self, post: Post, now: Instant) -> Size? {
 
 // The count that the rule's wording shows, which is 0 if it shows none.
 pub fn Rule.shown_count(self, post: Post, now: Instant) -> Count {
+  // Wherever the words name a measure, the number that stands there is that measure's count.
+  claim every piece in @wording.pieces_for(result) {
+    if piece is :count(measure) { result == post.count(measure, now) }
+  }
+
   if @wording.measure is some(measure) { post.count(measure, now) } else { 0 }
 }
 
 pub fn Rule.label(self, post: Post, now: Instant) -> Text {
+  claim result == @words(post, now)
+
   @wording.render(@shown_count(post, now), post.viewer.to_local(clock.moment(post.at)))
+}
+
+// The rule's wording, in the form that its count takes, with the post's date on the viewer's clock.
+pub spec fn Rule.words(self, post: Post, now: Instant) -> [u8] {
+  count = @shown_count(post, now)
+  posted = post.viewer.to_local(Moment.epoch() + post.at * 1us)
+  wording.spelled(@wording.pieces_for(count), count, posted)
 }
 
 // Returns none in a gap, where no rule matches.
 pub fn Ladder.label(self, post: Post, now: Instant) -> Text? {
+  // The label is the wording of the first rule that matches, and there's one if any rule does.
+  claim every index, rule in @rules {
+    is_first = every earlier in 0..index { not @rules[earlier].matches(post, now) }
+    if is_first and rule.matches(post, now) {
+      result is some(label) and label == rule.words(post, now)
+    }
+  }
+
+  claim if every rule in @rules { not rule.matches(post, now) } { result is none }
+
   @rules[try @winner(post, now)].label(post, now)
 }
 

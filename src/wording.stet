@@ -22,10 +22,15 @@ pub data Form { condition: Condition, pieces: List<Piece> }
 // A count takes the first form whose condition holds, or else `other`. `measure` is the one whose
 // count the wording shows, if it shows one.
 pub data Wording { measure: Measure?, forms: List<Form> = [], other: List<Piece> }
+  where shows_only(other, measure) and forms.all(form => shows_only(form.pieces, measure))
 
 fn shows_count(pieces: [Piece]) -> Bool { pieces.any(piece => piece is :count(_)) }
 
-fn Wording.pieces_for(self, count: Count) -> [Piece] {
+fn shows_only(pieces: [Piece], measure: Measure?) -> Bool {
+  pieces.all(piece => piece is not :count(shown) or measure == shown)
+}
+
+pub fn Wording.pieces_for(self, count: Count) -> [Piece] {
   // A count takes the first form that fits it, and `other` only if none does.
   claim every index, form in @forms {
     is_first = every earlier in 0..index { not @forms[earlier].condition.fits(count) }
@@ -39,6 +44,8 @@ fn Wording.pieces_for(self, count: Count) -> [Piece] {
 }
 
 pub fn Wording.render(self, count: Count, posted: LocalTime) -> Text {
+  claim result == spelled(@pieces_for(count), count, posted)
+
   var text = ""
   for piece in @pieces_for(count) {
     match piece {
@@ -53,4 +60,21 @@ pub fn Wording.render(self, count: Count, posted: LocalTime) -> Text {
   }
 
   text
+}
+
+// The pieces' words, one after another.
+pub spec fn spelled(pieces: [Piece], count: Count, posted: LocalTime) -> [u8] {
+  pieces.flat_map(piece => piece.words(count, posted))
+}
+
+spec fn Piece.words(self, count: Count, posted: LocalTime) -> [u8] {
+  match self {
+    :literal(words) => words
+    :count(_) => signed_decimal(count)
+    :posted_time => zero_padded(posted.time.hour, 2) + ":" + zero_padded(posted.time.minute, 2)
+    :posted_weekday(names) => names[posted.date.weekday() - 1]
+    :posted_day => signed_decimal(posted.date.day)
+    :posted_month(names) => names[posted.date.month - 1]
+    :posted_year => signed_decimal(posted.date.year)
+  }
 }
