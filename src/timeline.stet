@@ -15,6 +15,14 @@ pub fn stretches(ladder: Ladder, post: Post, end: Deadline) -> List<Stretch> {
   claim covers(result, post.at, end)
   claim every stretch in result { is_true_to(ladder, post, stretch) }
 
+  // The count that a label shows never falls inside a stretch.
+  claim every stretch in result { never_falls(ladder, post, stretch) }
+
+  // A gap is never split in two.
+  claim every i in 1..result.size {
+    result[i - 1].winner is not none or result[i].winner is not none
+  }
+
   var found = List<Stretch>(), current = step(ladder, post, post.at, end)
   while current.until < end {
     next = step(ladder, post, current.until, end)
@@ -30,16 +38,26 @@ pub fn stretches(ladder: Ladder, post: Post, end: Deadline) -> List<Stretch> {
   found
 }
 
-spec fn covers(found: [Stretch], start: Int, end: Int) -> Bool {
+pub spec fn covers(found: [Stretch], start: Int, end: Int) -> Bool {
   if found.size == 0 { return start == end }
   found[0].from == start
     and found[found.size - 1].until == end
     and every i in 1..found.size { found[i - 1].until == found[i].from }
 }
 
-spec fn is_true_to(ladder: Ladder, post: Post, stretch: Stretch) -> Bool {
+pub spec fn is_true_to(ladder: Ladder, post: Post, stretch: Stretch) -> Bool {
   every at: Instant {
     if stretch.from <= at < stretch.until { ladder.winner(post, at) == stretch.winner }
+  }
+}
+
+pub spec fn never_falls(ladder: Ladder, post: Post, stretch: Stretch) -> Bool {
+  winner = stretch.winner else return true
+  rule = ladder.rules.get(winner) else return false
+  every earlier: Instant, later: Instant {
+    if stretch.from <= earlier <= later < stretch.until {
+      rule.shown_count(post, earlier) <= rule.shown_count(post, later)
+    }
   }
 }
 
@@ -47,6 +65,7 @@ spec fn is_true_to(ladder: Ladder, post: Post, stretch: Stretch) -> Bool {
 fn step(ladder: Ladder, post: Post, from: Instant, end: Deadline) -> Stretch {
   require from < end
   claim result.from == from and result.until <= end and is_true_to(ladder, post, result)
+  claim never_falls(ladder, post, result)
 
   winner = ladder.winner(post, from)
   var until = min(end, ladder.same_matches_until(post, from))
