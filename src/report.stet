@@ -66,6 +66,8 @@ pub fn reversal(ladder: Ladder, post: Post, found: Reversal) -> Text {
 
 // Returns none for a rule that was used.
 pub fn unused(ladder: Ladder, index: Size, usage: Usage) -> Text? {
+  claim (result is none) == (usage is :used)
+
   rule = rule_name(ladder, index)
   match usage {
     :never_matched => "unused: {rule} never matches during the trace"

@@ -38,6 +38,13 @@ pub fn stretches(ladder: Ladder, post: Post, end: Deadline) -> List<Stretch> {
   found
 }
 
+// All that a search of the stretches relies on.
+pub spec fn is_timeline(found: [Stretch], ladder: Ladder, post: Post, end: Int) -> Bool {
+  covers(found, post.at, end) and every stretch in found {
+    is_true_to(ladder, post, stretch) and never_falls(ladder, post, stretch)
+  }
+}
+
 pub spec fn covers(found: [Stretch], start: Int, end: Int) -> Bool {
   if found.size == 0 { return start == end }
   found[0].from == start
@@ -83,4 +90,16 @@ fn step(ladder: Ladder, post: Post, from: Instant, end: Deadline) -> Stretch {
 fn count_falls(ladder: Ladder, post: Post, stretch: Stretch) -> Bool {
   rule = ladder.rules[stretch.winner else return false]
   rule.shown_count(post, stretch.until) < rule.shown_count(post, stretch.until - 1)
+}
+
+// Stretches with no holes between them hold every instant from their start to their end, and no
+// other.
+pub proof fn hold_every_instant(found: [Stretch], start: Int, end: Int) {
+  require covers(found, start, end)
+  claim every stretch in found { start <= stretch.from and stretch.until <= end }
+  claim every at: Instant {
+    if start <= at < end {
+      any stretch in found { stretch.from <= at < stretch.until }
+    }
+  }
 }

@@ -1,11 +1,11 @@
 // Traces posts one after another, and prints their timelines and the ladder's faults.
-import ./backward
+import ./backward { Reversal }
 import ./clock { Instant }
 import ./ladder { Ladder }
 import ./post { Post }
 import ./report
-import ./timeline
-import ./usage { Usage }
+import ./timeline { Stretch }
+import ./usage { Usage, ever_matches, loses_to, wins }
 
 pub type Detail =
   | faults  // only the faults
@@ -18,28 +18,77 @@ pub type Tracer {
   usages: List<Usage>,
   pub readonly post_count: Int = 0,
   pub readonly fault_count: Int = 0,
+  traces: ProofOnly<List<Trace>> = proof_only([]),
+}
+  claim @usages.size == @ladder.rules.size
+
+  // What's recorded of each rule is true of every instant of all the posts so far.
+  claim every index, usage in @usages { is_true_of(usage, @ladder, index, @traces) }
+
+  // While there are no faults, each of those posts has had a label at every instant.
+  claim @fault_count >= 0
+    and if @fault_count == 0 {
+      every trace in @traces { not has_gap(@ladder, trace) }
+    }
+
+// A post that was followed until `end`.
+spec data Trace { post: Post, end: Instant }
+
+spec fn is_true_of(usage: Usage, ladder: Ladder, index: Int, traces: [Trace]) -> Bool {
+  rule = ladder.rules.get(index) else return false
+  has_won = any trace in traces { wins(ladder, index, trace.post, trace.end) }
+  match usage {
+    :never_matched => not has_won
+      and every trace in traces { not ever_matches(rule, trace.post, trace.end) }
+    :hidden(winner) => not has_won
+      and any trace in traces { loses_to(ladder, rule, winner, trace.post, trace.end) }
+    :used => has_won
+  }
 }
 
+spec fn has_gap(ladder: Ladder, trace: Trace) -> Bool {
+  any at: Instant {
+    trace.post.at <= at < trace.end and ladder.winner(trace.post, at) is none
+  }
+}
+
+// One post's timeline, and the faults in it.
+data Findings { stretches: List<Stretch>, gaps: List<Stretch>, reversals: List<Reversal> }
+
 pub fn Tracer.new(ladder: Ladder, detail: Detail) -> Tracer {
+  claim result.traces.size == 0
+
   Tracer { ladder, detail, usages: List.filled(ladder.rules.size, Usage.never_matched) }
 }
 
-pub fn Tracer.follow<E>(edit self, post: Post, end: Instant, print: fn([u8]) fails E) fails E {
+fn Tracer.examine(edit self, post: Post, end: Instant) -> Findings {
+  claim @traces == old @traces + [Trace { post, end }]
+
+  // The gaps hold just the instants at which the post has no label.
+  claim every at: Instant {
+    is_unlabeled = post.at <= at < end and @ladder.winner(post, at) is none
+    is_unlabeled == any gap in result.gaps { gap.from <= at < gap.until }
+  }
+
+  claim @fault_count == old @fault_count + result.gaps.size + result.reversals.size
+
   stretches = timeline.stretches(@ladder, post, end)
+  gaps = stretches.filter(stretch => stretch.winner is none)
+  reversals = backward.find(@ladder, post, stretches)
+  proof timeline.hold_every_instant(stretches, post.at, end)
+
   usage.record(edit @usages, @ladder, post, stretches)
-
-  var faults = List<Text>()
-  for stretch in stretches {
-    if stretch.winner is none { faults.push(report.gap(post, stretch, end)) }
-  }
-
-  for found in backward.find(@ladder, post, stretches) {
-    faults.push(report.reversal(@ladder, post, found))
-  }
-
   @post_count += 1
-  @fault_count += faults.size
-  if @detail == :faults and faults.is_empty() { return }
+  @fault_count += gaps.size + reversals.size
+  @traces = proof_only(@traces + [Trace { post, end }])
+  Findings { stretches, gaps, reversals }
+}
+
+pub fn Tracer.follow<E>(edit self, post: Post, end: Instant, print: fn([u8]) fails E) fails E {
+  claim @traces == old @traces + [Trace { post, end }]
+
+  Findings { stretches, gaps, reversals } = @examine(post, end)
+  if @detail == :faults and gaps.is_empty() and reversals.is_empty() { return }
 
   print(report.heading(post, end))
   match @detail {
@@ -54,12 +103,17 @@ pub fn Tracer.follow<E>(edit self, post: Post, end: Instant, print: fn([u8]) fai
     }
   }
 
-  for fault in faults { print("{fault}\n") }
+  for gap in gaps { print("{report.gap(post, gap, end)}\n") }
+  for found in reversals { print("{report.reversal(@ladder, post, found)}\n") }
   print("\n")
 }
 
 // Reports the rules that none of the posts used.
 pub fn Tracer.finish<E>(edit self, years: Int, print: fn([u8]) fails E) fails E {
+  claim if succeeds {
+    @fault_count == old @fault_count + @usages.count(usage => usage is not :used)
+  }
+
   for index, usage in @usages {
     fault = report.unused(@ladder, index, usage) else continue
     print("{fault}\n")
