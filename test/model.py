@@ -7,7 +7,9 @@ import os
 import random
 import re
 import subprocess
+from collections import namedtuple
 from datetime import datetime, timedelta, timezone
+from functools import cache
 from zoneinfo import ZoneInfo
 
 CLOCK_CHANGES = [
@@ -21,26 +23,93 @@ CLOCK_CHANGES = [
     ("Asia/Kolkata", "2024-02-01"),  # no change, but a short month
 ]
 WEEKDAYS = "monday tuesday wednesday thursday friday saturday sunday".split()
+MONTHS = "jan feb mar apr may jun jul aug sep oct nov dec".split()
+ELAPSED = {unit: timedelta(**{unit: 1}) for unit in "seconds minutes hours days weeks".split()}
+MICROSECOND = timedelta(microseconds=1)
+
+# The largest number that's usually drawn for each measure.
 LIMITS = {
-    "hours": 50, "days": 9, "weeks": 6, "months": 12, "years": 1,
+    "seconds": 130, "minutes": 130, "hours": 50, "days": 9, "weeks": 6, "months": 12, "years": 1,
     "calendar_days": 4, "calendar_weeks": 5, "calendar_months": 12, "calendar_years": 1,
 }
 
 
-def counts(posted, now, zone, week_start):
-    then, today = posted.astimezone(zone).date(), now.astimezone(zone).date()
+def english(n):
+    return "one" if n == 1 else "other"
+
+
+def russian(n):
+    if n % 100 // 10 == 1:
+        return "many"
+    return {1: "one", 2: "few", 3: "few", 4: "few"}.get(n % 10, "many")
+
+
+def arabic(n):
+    if n < 3:
+        return ["zero", "one", "two"][n]
+    return "other" if n % 100 < 3 else "few" if n % 100 < 11 else "many"
+
+
+def latvian(n):
+    return "zero" if n % 100 // 10 == 1 else {0: "zero", 1: "one"}.get(n % 10, "other")
+
+
+def breton(n):
+    if n > 0 and n % 1_000_000 == 0:
+        return "many"
+    if n % 100 // 10 in (1, 7, 9):
+        return "other"
+    return {1: "one", 2: "two", 3: "few", 4: "few", 9: "few"}.get(n % 10, "other")
+
+
+def overlapping(n):
+    return "few" if n in (2, 3, 4) else "one" if n % 2 else "other"
+
+
+# Each language's settings, as CLDR has them for whole numbers, and the same rules in other words.
+Language = namedtuple("Language", "conditions form_of")
+LANGUAGES = [
+    Language({}, lambda n: "other"),
+    Language({"one": "n = 1"}, english),
+    Language({"one": "n % 10 = 1 and n % 100 != 11",
+              "few": "n % 10 = 2..4 and n % 100 != 12..14",
+              "many": "n % 10 = 0 or n % 10 = 5..9 or n % 100 = 11..14"}, russian),
+    Language({"zero": "n = 0", "one": "n = 1", "two": "n = 2",
+              "few": "n % 100 = 3..10", "many": "n % 100 = 11..99"}, arabic),
+    Language({"zero": "n % 10 = 0 or n % 100 = 11..19",
+              "one": "n % 10 = 1 and n % 100 != 11"}, latvian),
+    Language({"one": "n % 10 = 1 and n % 100 != 11,71,91",
+              "two": "n % 10 = 2 and n % 100 != 12,72,92",
+              "few": "n % 10 = 3..4,9 and n % 100 != 10..19,70..79,90..99",
+              "many": "n != 0 and n % 1000000 = 0"}, breton),
+    Language({"few": "n = 2..4", "two": "n = 2", "one": "n % 2 = 1"}, overlapping),  # made up
+]
+
+# A test allows the counts from `first` to `last`, which may be infinite.
+Test = namedtuple("Test", "text measure first last")
+
+# `forms` has the words for each plural form, or just for "other". `shown` is a measure, or None.
+Rule = namedtuple("Rule", "line tests shown forms")
+Ladder = namedtuple("Ladder", "source language rules")
+Post = namedtuple("Post", "at zone week_start")
+
+# What's true from `at` until the next look. `rules` are those that match.
+Look = namedtuple("Look", "at rules label")
+
+
+@cache
+def counts(post, now):
+    then, today = post.at.astimezone(post.zone).date(), now.astimezone(post.zone).date()
     months = (today.year - then.year) * 12 + today.month - then.month
     whole_months = months - (today.day < then.day)
 
     def start_of_week(date):
-        while date.weekday() != week_start:
+        while date.weekday() != post.week_start:
             date -= timedelta(days=1)
         return date
 
     return {
-        "hours": (now - posted) // timedelta(hours=1),
-        "days": (now - posted) // timedelta(days=1),
-        "weeks": (now - posted) // timedelta(weeks=1),
+        **{unit: (now - post.at) // length for unit, length in ELAPSED.items()},
         "months": whole_months,
         "years": whole_months // 12,
         "calendar_days": (today - then).days,
@@ -50,95 +119,220 @@ def counts(posted, now, zone, week_start):
     }
 
 
-def random_rule(rng):
-    """Returns the rule's text, a function that says if it matches, and one that gives its label."""
-    tests = []
-    for measure in rng.choices(list(LIMITS), k=rng.choice([1, 1, 1, 2])):
-        tests.append(f"{measure} {rng.choice(['<', '<', '<=', '=', '>=', '>'])} "
-                     f"{rng.randint(0, LIMITS[measure])}")
-    condition = " and ".join(tests)
-    code = compile(condition.replace(" = ", " == "), "rule", "eval")
-    shown, words = rng.choice(list(LIMITS)), rng.choice("ab")
+def label_of(ladder, rule, post, age):
+    count = age.get(rule.shown, -1)
+    form = ladder.language.form_of(count) if count >= 0 else "other"
+    local = post.at.astimezone(post.zone)
+    values = {
+        **age,
+        "posted.time": f"{local.hour:02}:{local.minute:02}",
+        "posted.weekday": WEEKDAYS[local.weekday()],
+        "posted.day": local.day,
+        "posted.month": MONTHS[local.month - 1],
+        "posted.year": local.year,
+    }
+    words = rule.forms.get(form, rule.forms["other"])
+    return re.sub(r"{(.*?)}", lambda name: str(values[name[1]]), words)
 
-    def matches(age):
-        return eval(code, {}, age)
 
-    def counted(age):
-        n = age[shown]
-        return f"{n} one" if n > 0 and n % 10 == 1 and n % 100 != 11 else f"{n} other"
+def end_of_trace(post):
+    return post.at.replace(year=post.at.year + 1)
 
+
+@cache
+def date_changes(post):
+    """These clocks only change their date on the half hour, or in St John's a minute after it."""
+    found, now = [], post.at.replace(minute=0, second=0, microsecond=0) - timedelta(days=3)
+    while now < end_of_trace(post):
+        if now.astimezone(post.zone).date() != (now - MICROSECOND).astimezone(post.zone).date():
+            found.append(now)
+        now += timedelta(minutes=29 if now.minute % 30 else 1)
+    return found
+
+
+def follow(ladder, post):
+    """Looks whenever a count that the ladder tests or shows may move, from 3 days before the post."""
+    start, end = post.at - timedelta(days=3), end_of_trace(post)
+    instants = {start, post.at, *date_changes(post)}
+    for rule in ladder.rules:
+        for test in rule.tests:
+            if test.measure in ELAPSED:
+                instants.update(post.at + count * ELAPSED[test.measure]
+                                for count in (test.first, test.last + 1) if abs(count) < 1e9)
+        if rule.shown in ELAPSED:
+            unit, own = ELAPSED[rule.shown], [t for t in rule.tests if t.measure == rule.shown]
+            first = max([(start - post.at) // unit] + [test.first for test in own])
+            last = min([(end - post.at) // unit] + [test.last for test in own])
+            instants.update(post.at + count * unit for count in range(first, last + 1))
+
+    looks = []
+    for now in sorted(now for now in instants if start <= now < end):
+        age = counts(post, now)
+        rules = [rule for rule in ladder.rules
+                 if all(test.first <= age[test.measure] <= test.last for test in rule.tests)]
+        looks.append(Look(now, rules, label_of(ladder, rules[0], post, age) if rules else "(gap)"))
+    return looks
+
+
+def changes(looks):
+    return [look for i, look in enumerate(looks) if i == 0 or looks[i - 1].label != look.label]
+
+
+def random_test(rng, measure, signs=("<", "<", "<=", "=", "..", ">=", ">"), may_be_long=True):
+    def number():
+        if may_be_long and measure in ("seconds", "minutes") and rng.random() < 0.3:
+            return rng.randint(0, timedelta(days=3) // ELAPSED[measure])
+        return rng.randint(-3, -1) if rng.random() < 0.1 else rng.randint(0, LIMITS[measure])
+
+    sign, n, infinity = rng.choice(signs), number(), float("inf")
+    if sign == "..":
+        first, last = sorted([n, number()])
+        return Test(f"{measure} = {first}..{last}", measure, first, last)
+    allowed = {"<": (-infinity, n - 1), "<=": (-infinity, n), "=": (n, n),
+               ">=": (n, infinity), ">": (n + 1, infinity)}
+    return Test(f"{measure} {sign} {n}", measure, *allowed[sign])
+
+
+def random_rule(rng, language, line):
+    measures = rng.choices(list(LIMITS), k=rng.choice([0] + [1] * 6 + [2] * 3))
+    tests = [random_test(rng, measure) for measure in measures]
+    date = rng.choice([""] * 5 + [" {posted.weekday} {posted.time}",
+                                  " {posted.day} {posted.month} {posted.year}"])
     if rng.random() < 0.5:
-        return f"when {condition}: {words}\n\n\n", matches, lambda age: words
-    return f"when {condition}:\none: {{{shown}}} one\nother: {{{shown}}} other\n", matches, counted
+        return Rule(line, tests, None, {"other": rng.choice("ab") + date})
+
+    shown = rng.choice(list(LIMITS))
+    if shown in ("seconds", "minutes"):  # A year of them is too many to look at.
+        tests.append(random_test(rng, shown, signs=[".."], may_be_long=False))
+    conditions = language.conditions if rng.random() < 0.7 else {}
+    forms = {form: f"{{{shown}}} {form}{date}" for form in [*conditions, "other"]}
+    for form, condition in conditions.items():
+        if re.fullmatch(r"n = \d", condition) and rng.random() < 0.5:
+            forms[form] = rng.choice("abc")
+    return Rule(line, tests, shown, dict(rng.sample(list(forms.items()), len(forms))))
 
 
-def run(*arguments):
-    done = subprocess.run([os.environ["PROGRAM"], *arguments], capture_output=True, text=True)
-    assert done.stderr == "", done.stderr
+def settings(language):
+    return [f"plural {form}: {condition}" for form, condition in language.conditions.items()]
+
+
+def random_ladder(rng, week_start):
+    language, rules = rng.choice(LANGUAGES), []
+    lines = [f"week starts: {WEEKDAYS[week_start]}", f"weekday names: {', '.join(WEEKDAYS)}",
+             f"month names: {', '.join(MONTHS)}", *settings(language)]
+    for _ in range(rng.randint(1, 6)):
+        rule = random_rule(rng, language, len(lines) + 1)
+        rules.append(rule)
+        head = "when " + " and ".join(t.text for t in rule.tests) if rule.tests else "otherwise"
+        if len(rule.forms) == 1:
+            lines.append(f"{head}: {rule.forms['other']}")
+        else:
+            lines += [f"{head}:", *(f"  {form}: {words}" for form, words in rule.forms.items())]
+    return Ladder("\n".join(lines), language, rules)
+
+
+def stamp(post, at):
+    digits = "microseconds" if at.microsecond % 1000 else "milliseconds" if at.microsecond else "auto"
+    return at.astimezone(post.zone).isoformat(timespec=digits)
+
+
+def rule_name(look):
+    return f"line {look.rules[0].line}" if look.rules else "no rule"
+
+
+def run(command, source, *arguments):
+    with open("ladder", "w") as file:
+        file.write(source)
+    done = subprocess.run([os.environ["PROGRAM"], command, "ladder", *arguments],
+                          capture_output=True, text=True)
+    assert done.stderr == "", f"{source}\n{done.stderr}"
     return done.returncode, done.stdout
 
 
-def check(rng, zone, posted, week_start, ages):
-    rules = [random_rule(rng) for _ in range(rng.randint(1, 6))]
-    source = f"week starts: {WEEKDAYS[week_start]}\nplural one: n % 10 = 1 and n % 100 != 11\n"
-    source += "".join(text for text, _, _ in rules)
-    with open("ladder", "w") as file:
-        file.write(source)
+def same(ladder, post, got, expected):
+    assert got == expected, f"{post}\n{ladder.source}\n{got}\n{expected}"
 
-    def same(got, expected):
-        assert got == expected, f"{zone}, posted {posted}\n{source}\n{got}\n{expected}"
 
-    def stamp(at):
-        return at.astimezone(zone).isoformat()
+def check_labels(rng, ladder, post, looks):
+    """Asks for a label before the post was made, and at each end of another label's time."""
+    changed = changes(looks)
+    for index in {0, rng.randrange(len(changed))} - {len(changed) - 1}:
+        first, expiry = changed[index], changed[index + 1].at
+        last = [look for look in looks if look.at < expiry][-1]
+        for now, look in [(first.at, first), (expiry - MICROSECOND, last)]:
+            row = [stamp(post, post.at), look.label, stamp(post, expiry), rule_name(look)]
+            got = run("label", ladder.source, "-z", post.zone.key, "--now", stamp(post, now), row[0])
+            same(ladder, post, got, (int(not look.rules), "\t".join(row) + "\n"))
 
-    changes, matched, won = [], set(), set()
-    for now, age in ages:
-        hits = [i for i, (_, matches, _) in enumerate(rules) if matches(age)]
-        label = rules[hits[0]][2](age) if hits else "(gap)"
-        if now >= posted:
-            matched.update(hits)
-            won.update(hits[:1])
-        if not changes or changes[-1][2] != label or now == posted:
-            changes.append((now, f"line {3 + 3 * hits[0]}" if hits else "no rule", label))
 
-    # Look just before a change, or before the post was made.
-    for index in {0, rng.randrange(len(changes))} - {len(changes) - 1}:
-        (_, _, label), (expiry, _, next_label) = changes[index:index + 2]
-        if label != next_label:
-            now = expiry - timedelta(microseconds=1)
-            code, row = run("label", "ladder", "-z", zone.key, "--now", stamp(now), stamp(posted))
-            same(row.split("\t")[:3], [stamp(posted), label, stamp(expiry)])
-            same(code, int(label == "(gap)"))
+def gaps(post, looks):
+    changed = changes(looks)
+    ends = [stamp(post, look.at) for look in changed[1:]] + ["the trace ends"]
+    return [f"gap: no rule matches from {stamp(post, look.at)} until {end}"
+            for look, end in zip(changed, ends) if not look.rules]
 
-    traced = [(stamp(at), rule, label) for at, rule, label in changes if at >= posted]
-    ends = [at for at, _, _ in traced[1:]] + ["the trace ends"]
-    _, out = run("trace", "ladder", "-z", zone.key, "--years=1", "--show=labels", stamp(posted))
-    same(re.findall(r"^  (\S+) +(line \d+|no rule) +(.*)", out, re.M), traced)
-    same(re.findall(r"^gap: no rule matches from (\S+) until (.*)", out, re.M),
-         [(at, end) for (at, _, label), end in zip(traced, ends) if label == "(gap)"])
-    same(re.findall(r"^unused: line (\d+) (never matches|matches)", out, re.M),
-         [(str(3 + 3 * i), "matches" if i in matched else "never matches")
-          for i in range(len(rules)) if i not in won])
+
+def unused(ladder, looks):
+    for rule in ladder.rules:
+        matched = [look for look in looks if rule in look.rules]
+        if not matched:
+            yield f"unused: line {rule.line} never matches during the trace"
+        elif all(look.rules[0] != rule for look in matched):
+            winner = rule_name(matched[0])
+            yield f"unused: line {rule.line} matches, but never wins; {winner} comes first"
+
+
+def check_trace(ladder, traces):
+    expected = []
+    for post, looks in traces:
+        expected.append(f"Posted {stamp(post, post.at)}, "
+                        f"traced until {stamp(post, end_of_trace(post))}")
+        width = 32 if post.at.microsecond else 25
+        expected += [f"  {stamp(post, look.at):{width}}  {rule_name(look):8}  {look.label}"
+                     for look in changes(looks)]
+        expected += [*gaps(post, looks), ""]
+    expected += unused(ladder, [look for _, looks in traces for look in looks])
+
+    _, out = run("trace", ladder.source, "-z", post.zone.key, "--years=1", "--show=labels",
+                 *(stamp(post, post.at) for post, _ in traces))
+    lines = [line for line in out.splitlines() if not line.startswith(("backward:", "Traced"))]
+    for got, line in zip(lines, expected, strict=True):
+        same(ladder, [post for post, _ in traces], got, line)
+
+
+def check_plurals(language):
+    now = datetime(2026, 1, 1, tzinfo=timezone.utc)
+    numbers = [*range(-25, 1125), *range(999_990, 1_000_025), 2_000_000]
+    forms = [f"{form}: {{seconds}} {form}" for form in ["other", *sorted(language.conditions)]]
+    posts = [(now - timedelta(seconds=n)).isoformat() for n in numbers]
+    source = "\n".join([*settings(language), "otherwise:", *forms])
+    _, out = run("label", source, "-z", "UTC", "--now", now.isoformat(), *posts)
+    for n, row in zip(numbers, out.splitlines(), strict=True):
+        assert row.split("\t")[1] == f"{n} {language.form_of(n) if n >= 0 else 'other'}", (source, row)
 
 
 def main():
-    rng = random.Random(1)
+    for language in LANGUAGES:
+        check_plurals(language)
+
+    rng = random.Random(int(os.environ.get("MODEL_SEED", 1)))
     for name, date in CLOCK_CHANGES * 2:
+        counts.cache_clear()
         zone, week_start = ZoneInfo(name), rng.randrange(7)
         change = datetime.fromisoformat(date).replace(tzinfo=timezone.utc)
-        posted = change - timedelta(minutes=30 * rng.randrange(48))
-        end = posted.replace(year=posted.year + 1)
 
-        # These clocks and ages only move on the half hour, or in St John's a minute after it.
-        ages, now = [], posted - timedelta(days=3)
-        while now < end:
-            age = counts(posted, now, zone, week_start)
-            if not ages or ages[-1][1] != age:
-                ages.append((now, age))
-            now += timedelta(minutes=29 if now.minute % 30 else 1)
-
-        for _ in range(15):
-            check(rng, zone, posted, week_start, ages)
+        # On the half hour, a post's hours end just as its days do. The others only just miss that,
+        # or fall anywhere.
+        nudges = [0, rng.choice([-1, 1, 250_000]), rng.randrange(1_800_000_000)]
+        posts = [Post(change - timedelta(minutes=30 * rng.randrange(48), microseconds=nudge),
+                      zone, week_start) for nudge in nudges]
+        for _ in range(30):
+            ladder, traces = random_ladder(rng, week_start), []
+            for post in rng.sample(posts, rng.choice([1, 1, 2, 3])):
+                looks = follow(ladder, post)
+                check_labels(rng, ladder, post, looks)
+                traces.append((post, [look for look in looks if look.at >= post.at]))
+            check_trace(ladder, traces)
 
 
 main()
