@@ -2,7 +2,7 @@
 // by the true age: "2 days ago" reads as two or three days, even for a post that's 25 hours old.
 import ./clock { Instant }
 import ./ladder { Ladder, Rule }
-import ./post { Post }
+import ./post { Count, Measure, Post }
 import ./timeline { Stretch }
 
 // The ages, in seconds, that a label suggests. A missing end is unbounded.
@@ -18,9 +18,9 @@ pub data Reversal { kind: Kind, at: Instant, earlier: Label, label: Label }
 
 // Within a stretch a label only gets older, so only the ends of each need a look.
 pub fn find(ladder: Ladder, post: Post, stretches: [Stretch]) -> List<Reversal> {
-  var reversals = List<Reversal>(), seen = Set<Text>()
+  var reversals = List<Reversal>()
   var previous: Label? = none, oldest: Label? = none
-  for stretch in stretches {
+  for index, stretch in stretches {
     rule = stretch.winner else continue
     first = label_at(ladder, rule, post, stretch.from)
     last = label_at(ladder, rule, post, stretch.until - 1)
@@ -28,7 +28,8 @@ pub fn find(ladder: Ladder, post: Post, stretches: [Stretch]) -> List<Reversal> 
       if oldest is some(earlier) and first.is_younger_than(earlier) {
         reversals.push(Reversal { kind: :reads_younger, at: stretch.from, earlier, label: first })
         oldest = none  // Start afresh, so that one step back is reported once.
-      } else if seen.has(first.text) and not before.is_younger_than(first) {
+      } else if not before.is_younger_than(first)
+          and stretches[..index].any(past => shows(ladder, post, past, first.text)) {
         reversals.push(Reversal {
           kind: :comes_back,
           at: stretch.from,
@@ -39,11 +40,35 @@ pub fn find(ladder: Ladder, post: Post, stretches: [Stretch]) -> List<Reversal> 
     }
 
     if last.is_at_least_as_old_as(oldest) { oldest = last }
-    seen.extend([first.text, last.text])
     previous = last
   }
 
   reversals
+}
+
+// Whether the label is `text` at any instant of the stretch. A stretch can have billions of labels,
+// so this only looks at the counts that could give those words.
+fn shows(ladder: Ladder, post: Post, stretch: Stretch, text: Str) -> Bool {
+  rule = ladder.rules[stretch.winner else return false]
+  measure = rule.wording.measure else return rule.label(post, stretch.from) == text
+  for count in rule.wording.possible_counts(text) {
+    at = first_reaching(post, measure, count, stretch) else continue
+    if rule.label(post, at) == text { return true }
+  }
+
+  false
+}
+
+// Returns the stretch's first instant at which the measure is at least `count`.
+fn first_reaching(post: Post, measure: Measure, count: Count, stretch: Stretch) -> Instant? {
+  var now = stretch.from
+  while post.count(measure, now) < count {
+    next = post.same_side_until(measure, count, now)
+    if next >= stretch.until { return none }
+    now = next
+  }
+
+  now
 }
 
 fn Label.is_younger_than(self, other: Label) -> Bool {

@@ -49,6 +49,25 @@ test "a label that comes back runs backward, unless only a gap came between" {
   expect reversals(["when days < 1: lately", "when days > 1: lately"]) == []
 }
 
+test "a label comes back even if it was first shown in the middle of a rule's turn" {
+  interrupted: List<Str> = [`when hours < 5: {hours}h`, "when hours < 9: a while ago"]
+  expect reversals(interrupted + ["otherwise: 3h"]) == ["a while ago, 3h: comes_back"]
+  expect reversals(interrupted + [each("otherwise: 5h", "otherwise: 03h", "otherwise: 3")]) == []
+
+  // Its count may stand beside other digits, be left out, or be one of millions.
+  expect reversals([`when hours < 5: 1{hours}0`, "otherwise: 120"]) == ["140, 120: comes_back"]
+  dual: List<Str> = ["plural two: n = 2", "when hours < 5:", "two: a pair", `other: {hours}`]
+  expect reversals(dual + ["otherwise: a pair"]) == ["4, a pair: comes_back"]
+  expect reversals([`when days < 1000: {seconds}s`, "otherwise: 12345678s"])
+    == ["86399999s, 12345678s: comes_back"]
+}
+
+test "a count that the calendar skipped doesn't come back" {
+  ladder: List<Str> = [`when calendar_days < 5: {calendar_days}d`, "otherwise: 2d"]
+  expect reversals(ladder, "Pacific/Apia", "2011-12-27T12:00:00-10:00") == ["4d, 2d: comes_back"]
+  expect reversals(ladder, "Pacific/Apia", "2011-12-28T12:00:00-10:00") == []
+}
+
 test "clocks that go back over midnight are reported once" {
   ladder: List<Str> = ["when calendar_days = 0: today", "when calendar_days = 1: yesterday"]
   expect reversals(ladder, "America/St_Johns", "2010-11-06T12:00:00-02:30")

@@ -202,7 +202,7 @@ fn Parser.read_form(self, category: Category, text: Str) -> List<Piece> {
   // Russian's "one" also takes 21, so "a minute ago" would be wrong there. This also keeps the
   // search for an expiry short, since a label can't outlast many counts.
   pieces = @read_pieces(text)
-  if shown_measure(pieces) is none and not (condition?.is_single_number() else false) {
+  if shown_measure(pieces) is none and condition?.single_number() is none {
     fail Mistake { message: "this form must show its count, since it stands for several numbers" }
   }
 

@@ -38,16 +38,17 @@ pub spec fn Condition.fits(self, count: Count) -> Bool {
   }
 }
 
-// Whether it has the form `n = 2`, so that a reader can tell the count from the words alone.
-pub fn Condition.is_single_number(self) -> Bool {
-  // Such words are never shown for two different counts.
-  claim every one: Count, another: Count {
-    if result and @fits(one) and @fits(another) { one == another }
+// Returns 2 for a condition of the form `n = 2`, whose count a reader can tell from the words
+// alone.
+pub fn Condition.single_number(self) -> Count? {
+  // Such words are never shown for another count.
+  claim every count: Count {
+    if result is some(number) and @fits(count) { count == number }
   }
 
-  [[relation]] = @alternatives else return false
-  [(first, last)] = relation.ranges else return false
-  relation.modulus is none and not relation.is_negated and first == last
+  [[relation]] = @alternatives else return none
+  [(first, last)] = relation.ranges else return none
+  if relation.modulus is none and not relation.is_negated and first == last { first } else { none }
 }
 
 pub fn Condition.parse(text: Str) -> Condition {

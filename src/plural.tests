@@ -16,9 +16,9 @@ test "a condition picks the counts that CLDR's syntax means, and no negative one
 }
 
 test "only a plain equation is a single number" {
-  expect Condition.parse("n = 2").is_single_number()
+  expect Condition.parse("n = 2").single_number() == 2
   several = each("n = 0, 1", "n = 1..2", "n != 1", "n % 10 = 1", "n = 1 or n = 2")
-  expect not Condition.parse(several).is_single_number()
+  expect Condition.parse(several).single_number() is none
 }
 
 test "a mistake in a condition is refused" {

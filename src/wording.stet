@@ -17,12 +17,14 @@ pub type Piece =
 
 // A form may only leave out the count if it stands for a single number.
 pub data Form { condition: Condition, pieces: List<Piece> }
-  where shows_count(pieces) or condition.is_single_number()
+  where shows_count(pieces) or condition.single_number() is not none
 
 // A count takes the first form whose condition holds, or else `other`. `measure` is the one whose
 // count the wording shows, if it shows one.
 pub data Wording { measure: Measure?, forms: List<Form> = [], other: List<Piece> }
-  where shows_only(other, measure) and forms.all(form => shows_only(form.pieces, measure))
+  where shows_only(other, measure)
+    and forms.all(form => shows_only(form.pieces, measure))
+    and (measure is none or shows_count(other))
 
 fn shows_count(pieces: [Piece]) -> Bool { pieces.any(piece => piece is :count(_)) }
 
@@ -60,6 +62,28 @@ pub fn Wording.render(self, count: Count, posted: LocalTime) -> Text {
   }
 
   text
+}
+
+// Returns every count that could be worded as `text`, and maybe some others.
+pub fn Wording.possible_counts(self, text: Str) -> List<Count> {
+  numbers_in(text) + @forms.filter_map(form => form.condition.single_number())
+}
+
+const max_int_chars = 20
+
+// A wording may put digits right beside its count, so "12" holds 1 and 2 as well as 12.
+fn numbers_in(text: [u8]) -> List<Count> {
+  var numbers = List<Count>()
+  for start in 0..text.size {
+    if not (text[start] is '0'..='9' | '-') { continue }
+    for end in start + 1..min(start + max_int_chars, text.size) + 1 {
+      if text[start..end].to_int() is some(number) and Count.of(number) is some(count) {
+        numbers.push(count)
+      }
+    }
+  }
+
+  numbers
 }
 
 // The pieces' words, one after another.
