@@ -8,42 +8,52 @@ import ./timeline { Stretch }
 // The ages, in seconds, that a label suggests. A missing end is unbounded.
 data Ages { from: i128? = none, below: i128? = none }
 
-// A label that was shown, and the position of its rule.
-pub type Label { pub readonly text: Text, pub readonly rule: Size, ages: Ages }
+// A label that was shown at an instant, and the position of its rule.
+pub type Label {
+  pub readonly at: Instant,
+  pub readonly text: Text,
+  pub readonly rule: Size,
+  ages: Ages,
+}
 
 pub type Kind = reads_younger | comes_back
 
-// At `at`, `label` appears, although `earlier` was shown before it.
-pub data Reversal { kind: Kind, at: Instant, earlier: Label, label: Label }
+// `label` appears, although `earlier` was shown before it.
+pub data Reversal { kind: Kind, earlier: Label, label: Label }
 
-// Within a stretch a label only gets older, so only the ends of each need a look.
+// Within a stretch a label only gets older, so only the first new label of each can run backward.
 pub fn find(ladder: Ladder, post: Post, stretches: [Stretch]) -> List<Reversal> {
-  var reversals = List<Reversal>()
-  var previous: Label? = none, oldest: Label? = none
+  var reversals = List<Reversal>(), previous: Label? = none, oldest: Label? = none
   for index, stretch in stretches {
     rule = stretch.winner else continue
-    first = label_at(ladder, rule, post, stretch.from)
-    last = label_at(ladder, rule, post, stretch.until - 1)
-    if previous is some(before) and before.text != first.text {
-      if oldest is some(earlier) and first.is_younger_than(earlier) {
-        reversals.push(Reversal { kind: :reads_younger, at: stretch.from, earlier, label: first })
+    if previous is some(before)
+        and first_change(ladder, rule, post, stretch, before) is some(label) {
+      if oldest is some(earlier) and label.is_younger_than(earlier) {
+        reversals.push(Reversal { kind: :reads_younger, earlier, label })
         oldest = none  // Start afresh, so that one step back is reported once.
-      } else if not before.is_younger_than(first)
-          and stretches[..index].any(past => shows(ladder, post, past, first.text)) {
-        reversals.push(Reversal {
-          kind: :comes_back,
-          at: stretch.from,
-          earlier: before,
-          label: first,
-        })
+      } else if label.at == stretch.from
+          and not before.is_younger_than(label)
+          and stretches[..index].any(past => shows(ladder, post, past, label.text)) {
+        reversals.push(Reversal { kind: :comes_back, earlier: before, label })
       }
     }
 
+    last = label_at(ladder, rule, post, stretch.until - 1)
     if last.is_at_least_as_old_as(oldest) { oldest = last }
     previous = last
   }
 
   reversals
+}
+
+// Returns the stretch's first label whose words aren't those of `before`. That comes after the
+// stretch's start if its rule took over with the same words.
+fn first_change(ladder: Ladder, rule: Size, post: Post, stretch: Stretch, before: Label) -> Label? {
+  first = label_at(ladder, rule, post, stretch.from)
+  if first.text != before.text { return first }
+
+  expiry = try ladder.expiry(post, stretch.from)
+  if expiry < stretch.until { label_at(ladder, rule, post, expiry) } else { none }
 }
 
 // Whether the label is `text` at any instant of the stretch. A stretch can have billions of labels,
@@ -82,6 +92,7 @@ fn Label.is_at_least_as_old_as(self, other: Label?) -> Bool {
 
 fn label_at(ladder: Ladder, rule: Size, post: Post, now: Instant) -> Label {
   Label {
+    at: now,
     text: ladder.rules[rule].label(post, now),
     rule,
     ages: ages(ladder.rules[rule], post, now),

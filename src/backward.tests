@@ -43,6 +43,18 @@ test "a gap or a vague label doesn't hide a step back" {
   expect reversals(ladder + ["when hours < 5: recently"]) == ["yesterday, recently: reads_younger"]
 }
 
+test "a rule that takes over with the same words doesn't hide a step back" {
+  on_the_hour = "when calendar_days = 1 and hours < 2: 2h"
+  expect reversals([on_the_hour, `otherwise: {hours}h`]) == ["2h, 3h: reads_younger"]
+
+  // Here the second rule takes over half way through its "2h".
+  sooner = "when calendar_days = 1 and minutes < 150: 2h"
+  expect reversals([sooner, `otherwise: {hours}h`]) == ["2h, 3h: reads_younger"]
+
+  // If the words never change, a reader sees no step.
+  expect reversals([sooner, `when hours < 3: {hours}h`]) == []
+}
+
 test "a label that comes back runs backward, unless only a gap came between" {
   expect reversals(["when calendar_days = 1: yesterday", "when days < 7: this week"])
     == ["yesterday, this week: comes_back"]

@@ -61,7 +61,7 @@ pub fn reversal(ladder: Ladder, post: Post, found: Reversal) -> Text {
     :comes_back => "comes back after"
   }
 
-  "backward: at {clock.format(post.viewer, found.at)}, {label} {verb} {earlier}"
+  "backward: at {clock.format(post.viewer, found.label.at)}, {label} {verb} {earlier}"
 }
 
 // Returns none for a rule that was used.
