@@ -1,13 +1,15 @@
 #!/usr/bin/env python3
 """Compares the built program with a slow model, on random ladders, near awkward clock changes.
 
-The model looks at the clock again and again, and takes its zones and dates from Python.
+The model looks at the clock again and again, and takes its zones and dates from Python. Set
+MODEL_SEED to draw other ladders.
 """
 import os
 import random
 import re
 import subprocess
 from collections import namedtuple
+from concurrent.futures import ProcessPoolExecutor
 from datetime import datetime, timedelta, timezone
 from functools import cache
 from zoneinfo import ZoneInfo
@@ -25,6 +27,16 @@ CLOCK_CHANGES = [
 WEEKDAYS = "monday tuesday wednesday thursday friday saturday sunday".split()
 MONTHS = "jan feb mar apr may jun jul aug sep oct nov dec".split()
 ELAPSED = {unit: timedelta(**{unit: 1}) for unit in "seconds minutes hours days weeks".split()}
+DAY = 86_400
+YEAR = (400 * 365 + 97) * DAY // 400
+
+# The seconds that each measure reads as, from the smallest unit to the largest.
+LENGTHS = {
+    "seconds": 1, "minutes": 60, "hours": 3600, "days": DAY, "calendar_days": DAY,
+    "weeks": 7 * DAY, "calendar_weeks": 7 * DAY, "months": YEAR // 12,
+    "calendar_months": YEAR // 12, "years": YEAR, "calendar_years": YEAR,
+}
+INFINITY = float("inf")
 MICROSECOND = timedelta(microseconds=1)
 
 # The largest number that's usually drawn for each measure.
@@ -94,7 +106,10 @@ Ladder = namedtuple("Ladder", "source language rules")
 Post = namedtuple("Post", "at zone week_start")
 
 # What's true from `at` until the next look. `rules` are those that match.
-Look = namedtuple("Look", "at rules label")
+Look = namedtuple("Look", "at rules label reading")
+
+# A label reads as at least `youngest` seconds old, and less than `limit`.
+Reading = namedtuple("Reading", "youngest limit")
 
 
 @cache
@@ -135,6 +150,17 @@ def label_of(ladder, rule, post, age):
     return re.sub(r"{(.*?)}", lambda name: str(values[name[1]]), words)
 
 
+def reading_of(rule, age):
+    if rule.shown:
+        count, length = age[rule.shown], LENGTHS[rule.shown]
+        return Reading(count * length, (count + 1) * length) if count else Reading(0, 1)
+
+    largest = max((test.measure for test in rule.tests), key=list(LENGTHS).index, default="seconds")
+    tests = [test for test in rule.tests if test.measure == largest]
+    return Reading(max((test.first for test in tests), default=-INFINITY) * LENGTHS[largest],
+                   min((test.last + 1 for test in tests), default=INFINITY) * LENGTHS[largest])
+
+
 def end_of_trace(post):
     return post.at.replace(year=post.at.year + 1)
 
@@ -151,7 +177,7 @@ def date_changes(post):
 
 
 def follow(ladder, post):
-    """Looks whenever a count that the ladder tests or shows may move, from 3 days before the post."""
+    """Looks whenever a count that the ladder uses may move, from 3 days before the post."""
     start, end = post.at - timedelta(days=3), end_of_trace(post)
     instants = {start, post.at, *date_changes(post)}
     for rule in ladder.rules:
@@ -170,7 +196,11 @@ def follow(ladder, post):
         age = counts(post, now)
         rules = [rule for rule in ladder.rules
                  if all(test.first <= age[test.measure] <= test.last for test in rule.tests)]
-        looks.append(Look(now, rules, label_of(ladder, rules[0], post, age) if rules else "(gap)"))
+        if rules:
+            label = label_of(ladder, rules[0], post, age)
+            looks.append(Look(now, rules, label, reading_of(rules[0], age)))
+        else:
+            looks.append(Look(now, rules, "(gap)", None))
     return looks
 
 
@@ -178,18 +208,20 @@ def changes(looks):
     return [look for i, look in enumerate(looks) if i == 0 or looks[i - 1].label != look.label]
 
 
-def random_test(rng, measure, signs=("<", "<", "<=", "=", "..", ">=", ">"), may_be_long=True):
+def random_test(rng, measure, signs=("<", "<", "<=", "=", "..", ">=", ">"), limit=None):
     def number():
-        if may_be_long and measure in ("seconds", "minutes") and rng.random() < 0.3:
+        if not limit and measure in ("seconds", "minutes") and rng.random() < 0.3:
             return rng.randint(0, timedelta(days=3) // ELAPSED[measure])
-        return rng.randint(-3, -1) if rng.random() < 0.1 else rng.randint(0, LIMITS[measure])
+        if rng.random() < 0.1:
+            return rng.randint(-3, -1)
+        return rng.randint(0, limit or LIMITS[measure])
 
-    sign, n, infinity = rng.choice(signs), number(), float("inf")
+    sign, n = rng.choice(signs), number()
     if sign == "..":
         first, last = sorted([n, number()])
         return Test(f"{measure} = {first}..{last}", measure, first, last)
-    allowed = {"<": (-infinity, n - 1), "<=": (-infinity, n), "=": (n, n),
-               ">=": (n, infinity), ">": (n + 1, infinity)}
+    allowed = {"<": (-INFINITY, n - 1), "<=": (-INFINITY, n), "=": (n, n),
+               ">=": (n, INFINITY), ">": (n + 1, INFINITY)}
     return Test(f"{measure} {sign} {n}", measure, *allowed[sign])
 
 
@@ -203,7 +235,7 @@ def random_rule(rng, language, line):
 
     shown = rng.choice(list(LIMITS))
     if shown in ("seconds", "minutes"):  # A year of them is too many to look at.
-        tests.append(random_test(rng, shown, signs=[".."], may_be_long=False))
+        tests.append(random_test(rng, shown, signs=[".."], limit=LIMITS[shown]))
     conditions = language.conditions if rng.random() < 0.7 else {}
     forms = {form: f"{{{shown}}} {form}{date}" for form in [*conditions, "other"]}
     for form, condition in conditions.items():
@@ -212,16 +244,32 @@ def random_rule(rng, language, line):
     return Rule(line, tests, shown, dict(rng.sample(list(forms.items()), len(forms))))
 
 
+def repetitive_rule(rng, language, line):
+    """These rules take turns in the first few days, and often say what another has said."""
+    shown = rng.choice([None, None, "hours", "hours", "days", "calendar_days"])
+    tests = [random_test(rng, "hours", signs=["<", ".."], limit=rng.choice([12, 40, 120]))]
+    if rng.random() < 0.4:
+        tests.append(random_test(rng, rng.choice(["days", "calendar_days"]), limit=2))
+    if not shown:
+        return Rule(line, tests, None, {"other": str(rng.choice([0, 1, 2, 3, 11, 12, 22]))})
+
+    forms = {"other": rng.choice(["#", "#", "#", "1#", "##"]).replace("#", f"{{{shown}}}")}
+    for form, condition in language.conditions.items():
+        is_single = re.fullmatch(r"n = \d", condition)
+        forms[form] = rng.choice("023") if is_single else forms["other"]
+    return Rule(line, tests, shown, forms)
+
+
 def settings(language):
     return [f"plural {form}: {condition}" for form, condition in language.conditions.items()]
 
 
-def random_ladder(rng, week_start):
+def random_ladder(rng, week_start, draw_rule):
     language, rules = rng.choice(LANGUAGES), []
     lines = [f"week starts: {WEEKDAYS[week_start]}", f"weekday names: {', '.join(WEEKDAYS)}",
              f"month names: {', '.join(MONTHS)}", *settings(language)]
     for _ in range(rng.randint(1, 6)):
-        rule = random_rule(rng, language, len(lines) + 1)
+        rule = draw_rule(rng, language, len(lines) + 1)
         rules.append(rule)
         head = "when " + " and ".join(t.text for t in rule.tests) if rule.tests else "otherwise"
         if len(rule.forms) == 1:
@@ -232,7 +280,7 @@ def random_ladder(rng, week_start):
 
 
 def stamp(post, at):
-    digits = "microseconds" if at.microsecond % 1000 else "milliseconds" if at.microsecond else "auto"
+    digits = "milliseconds" if at.microsecond and at.microsecond % 1000 == 0 else "auto"
     return at.astimezone(post.zone).isoformat(timespec=digits)
 
 
@@ -241,9 +289,10 @@ def rule_name(look):
 
 
 def run(command, source, *arguments):
-    with open("ladder", "w") as file:
+    path = f"{os.getpid()}.ladder"
+    with open(path, "w") as file:
         file.write(source)
-    done = subprocess.run([os.environ["PROGRAM"], command, "ladder", *arguments],
+    done = subprocess.run([os.environ["PROGRAM"], command, path, *arguments],
                           capture_output=True, text=True)
     assert done.stderr == "", f"{source}\n{done.stderr}"
     return done.returncode, done.stdout
@@ -261,7 +310,8 @@ def check_labels(rng, ladder, post, looks):
         last = [look for look in looks if look.at < expiry][-1]
         for now, look in [(first.at, first), (expiry - MICROSECOND, last)]:
             row = [stamp(post, post.at), look.label, stamp(post, expiry), rule_name(look)]
-            got = run("label", ladder.source, "-z", post.zone.key, "--now", stamp(post, now), row[0])
+            got = run("label", ladder.source, "-z", post.zone.key, "--now", stamp(post, now),
+                      row[0])
             same(ladder, post, got, (int(not look.rules), "\t".join(row) + "\n"))
 
 
@@ -270,6 +320,26 @@ def gaps(post, looks):
     ends = [stamp(post, look.at) for look in changed[1:]] + ["the trace ends"]
     return [f"gap: no rule matches from {stamp(post, look.at)} until {end}"
             for look, end in zip(changed, ends) if not look.rules]
+
+
+def backward(post, looks):
+    """Applies README.md's definition to every change of label."""
+    def fault(look, verb, earlier):
+        return (f'backward: at {stamp(post, look.at)}, "{look.label}" ({rule_name(look)}) '
+                f'{verb} "{earlier.label}" ({rule_name(earlier)})')
+
+    seen, previous, oldest = set(), None, None
+    for look in (look for look in looks if look.rules):
+        if previous and previous.label != look.label:
+            if look.reading.limit <= oldest.reading.youngest:
+                yield fault(look, "comes after", oldest)
+                oldest = None  # One step back is reported once.
+            elif look.label in seen and look.reading.youngest < previous.reading.limit:
+                yield fault(look, "comes back after", previous)
+        if not oldest or look.reading.youngest >= oldest.reading.youngest:
+            oldest = look
+        seen.add(look.label)
+        previous = look
 
 
 def unused(ladder, looks):
@@ -282,22 +352,30 @@ def unused(ladder, looks):
             yield f"unused: line {rule.line} matches, but never wins; {winner} comes first"
 
 
+def with_noun(count, noun):
+    return f"{count} {noun}" if count == 1 else f"{count} {noun}s"
+
+
 def check_trace(ladder, traces):
-    expected = []
+    """Compares all that a trace prints, and its exit code."""
+    expected, posts = [], [post for post, _ in traces]
     for post, looks in traces:
         expected.append(f"Posted {stamp(post, post.at)}, "
                         f"traced until {stamp(post, end_of_trace(post))}")
         width = 32 if post.at.microsecond else 25
         expected += [f"  {stamp(post, look.at):{width}}  {rule_name(look):8}  {look.label}"
                      for look in changes(looks)]
-        expected += [*gaps(post, looks), ""]
+        expected += [*gaps(post, looks), *backward(post, looks), ""]
     expected += unused(ladder, [look for _, looks in traces for look in looks])
+    faults = sum(line.startswith(("gap:", "backward:", "unused:")) for line in expected)
+    expected.append(f"Traced {with_noun(len(posts), 'post')} for 1 year: "
+                    + with_noun(faults, "fault"))
 
-    _, out = run("trace", ladder.source, "-z", post.zone.key, "--years=1", "--show=labels",
-                 *(stamp(post, post.at) for post, _ in traces))
-    lines = [line for line in out.splitlines() if not line.startswith(("backward:", "Traced"))]
-    for got, line in zip(lines, expected, strict=True):
-        same(ladder, [post for post, _ in traces], got, line)
+    code, out = run("trace", ladder.source, "-z", post.zone.key, "--years=1", "--show=labels",
+                    *(stamp(post, post.at) for post in posts))
+    for got, line in zip(out.splitlines(), expected, strict=True):
+        same(ladder, posts, got, line)
+    same(ladder, posts, code, int(faults > 0))
 
 
 def check_plurals(language):
@@ -308,31 +386,41 @@ def check_plurals(language):
     source = "\n".join([*settings(language), "otherwise:", *forms])
     _, out = run("label", source, "-z", "UTC", "--now", now.isoformat(), *posts)
     for n, row in zip(numbers, out.splitlines(), strict=True):
-        assert row.split("\t")[1] == f"{n} {language.form_of(n) if n >= 0 else 'other'}", (source, row)
+        form = language.form_of(n) if n >= 0 else "other"
+        assert row.split("\t")[1] == f"{n} {form}", f"{source}\n{row}"
 
 
-def main():
+def from_post(post, looks):
+    return post, [look for look in looks if look.at >= post.at]
+
+
+def check_clock_change(number):
+    name, date = CLOCK_CHANGES[number % len(CLOCK_CHANGES)]
+    rng = random.Random(f"{os.environ.get('MODEL_SEED', 1)} {number}")
+    counts.cache_clear()
+    zone, week_start = ZoneInfo(name), rng.randrange(7)
+    change = datetime.fromisoformat(date).replace(tzinfo=timezone.utc)
+
+    # On the half hour, a post's hours may end just as its days do. The others only just miss that,
+    # or fall anywhere.
+    nudges = [0, rng.choice([-1, 1, 250_000]), rng.randrange(1_800_000_000)]
+    posts = [Post(change - timedelta(minutes=30 * rng.randrange(48), microseconds=nudge),
+                  zone, week_start) for nudge in nudges]
+    for _ in range(30):
+        ladder, traces = random_ladder(rng, week_start, random_rule), []
+        for post in rng.sample(posts, rng.choice([1, 1, 2, 3])):
+            looks = follow(ladder, post)
+            check_labels(rng, ladder, post, looks)
+            traces.append(from_post(post, looks))
+        check_trace(ladder, traces)
+
+    for _ in range(100):
+        ladder, post = random_ladder(rng, week_start, repetitive_rule), rng.choice(posts)
+        check_trace(ladder, [from_post(post, follow(ladder, post))])
+
+
+if __name__ == "__main__":
     for language in LANGUAGES:
         check_plurals(language)
-
-    rng = random.Random(int(os.environ.get("MODEL_SEED", 1)))
-    for name, date in CLOCK_CHANGES * 2:
-        counts.cache_clear()
-        zone, week_start = ZoneInfo(name), rng.randrange(7)
-        change = datetime.fromisoformat(date).replace(tzinfo=timezone.utc)
-
-        # On the half hour, a post's hours end just as its days do. The others only just miss that,
-        # or fall anywhere.
-        nudges = [0, rng.choice([-1, 1, 250_000]), rng.randrange(1_800_000_000)]
-        posts = [Post(change - timedelta(minutes=30 * rng.randrange(48), microseconds=nudge),
-                      zone, week_start) for nudge in nudges]
-        for _ in range(30):
-            ladder, traces = random_ladder(rng, week_start), []
-            for post in rng.sample(posts, rng.choice([1, 1, 2, 3])):
-                looks = follow(ladder, post)
-                check_labels(rng, ladder, post, looks)
-                traces.append((post, [look for look in looks if look.at >= post.at]))
-            check_trace(ladder, traces)
-
-
-main()
+    with ProcessPoolExecutor(4) as pool:
+        list(pool.map(check_clock_change, range(2 * len(CLOCK_CHANGES))))
