@@ -3,7 +3,9 @@
 import ./clock { Instant }
 import ./ladder { Ladder, Rule }
 import ./post { Count, Measure, Post }
-import ./timeline { Stretch }
+import ./timeline { Stretch, is_timeline, is_true_to, never_falls }
+
+part proofs/backward
 
 // The ages, in seconds, that a label suggests. A missing end is unbounded.
 data Ages { from: i128? = none, below: i128? = none }
@@ -23,19 +25,31 @@ pub data Reversal { kind: Kind, earlier: Label, label: Label }
 
 // Within a stretch a label only gets older, so only the first new label of each can run backward.
 pub fn find(ladder: Ladder, post: Post, stretches: [Stretch]) -> List<Reversal> {
+  spec end = timeline.end_of(stretches, post)
+  proved require is_timeline(stretches, ladder, post, end)
+
+  // All that's reported really happens, and nothing that happens is missed.
+  claim every found in result { found.label.at < end and is_real(ladder, post, found) }
+  claim has_every_step_back(result, ladder, post, end)
+  claim has_every_return(result, ladder, post, end)
+
   var reversals = List<Reversal>(), previous: Label? = none, oldest: Label? = none
   for index, stretch in stretches {
+    spec done = timeline.end_of(stretches[..index], post)
+
+    invariant every found in reversals { found.label.at < done and is_real(ladder, post, found) }
+    invariant has_every_step_back(reversals, ladder, post, done)
+    invariant has_every_return(reversals, ladder, post, done)
+    invariant is_latest(previous, ladder, post, done)
+    invariant is_oldest(oldest, reversals, ladder, post, done)
+
+    prove done == stretch.from
     rule = stretch.winner else continue
-    if previous is some(before)
-        and first_change(ladder, rule, post, stretch, before) is some(label) {
-      if oldest is some(earlier) and label.is_younger_than(earlier) {
-        reversals.push(Reversal { kind: :reads_younger, earlier, label })
-        oldest = none  // Start afresh, so that one step back is reported once.
-      } else if label.at == stretch.from
-          and not before.is_younger_than(label)
-          and stretches[..index].any(past => shows(ladder, post, past, label.text)) {
-        reversals.push(Reversal { kind: :comes_back, earlier: before, label })
-      }
+    proof only_gets_older(ladder, post, stretch)
+    if reversal_in(ladder, post, stretches[..index], stretch, previous, oldest) is some(found) {
+      // Start afresh, so that one step back is reported once.
+      if found.kind is :reads_younger { oldest = none }
+      reversals.push(found)
     }
 
     last = label_at(ladder, rule, post, stretch.until - 1)
@@ -46,23 +60,142 @@ pub fn find(ladder: Ladder, post: Post, stretches: [Stretch]) -> List<Reversal> 
   reversals
 }
 
-// Returns the stretch's first label whose words aren't those of `before`. That comes after the
+// `past` has the stretches before this one. `previous` is their last label, and `oldest` is the one
+// that reads as oldest.
+fn reversal_in(
+  ladder: Ladder,
+  post: Post,
+  past: [Stretch],
+  stretch: Stretch,
+  previous: Label?,
+  oldest: Label?,
+) -> Reversal? {
+  proved require is_timeline(past, ladder, post, stretch.from)
+  proved require is_true_to(ladder, post, stretch), never_falls(ladder, post, stretch)
+  proved require is_latest(previous, ladder, post, stretch.from)
+  proved require if oldest is some(label) {
+    is_shown(ladder, post, label) and label.at < stretch.from
+  }
+
+  claim if result is some(found) {
+    stretch.from <= found.label.at < stretch.until and is_real(ladder, post, found)
+  }
+
+  claim every before: Instant, at: Instant {
+    if stretch.from <= at < stretch.until
+        and replaces(ladder, post, before, at)
+        and oldest is some(earlier)
+        and reads_younger(ladder, post, at, earlier.at) {
+      result is some(found) and found.kind is :reads_younger and found.label.at <= at
+    }
+  }
+
+  claim every before: Instant, at: Instant {
+    if stretch.from <= at < stretch.until and comes_back(ladder, post, before, at) {
+      result is some(found) and found.label.at == at
+    }
+  }
+
+  proof timeline.hold_every_instant(past, post.at, stretch.from)
+  proof only_gets_older(ladder, post, stretch)
+  before = try previous
+  label = try first_change(ladder, post, stretch, before)
+  if oldest is some(earlier) and label.is_younger_than(earlier) {
+    return Reversal { kind: :reads_younger, earlier, label }
+  }
+
+  if label.at > stretch.from or before.is_younger_than(label) { return none }
+  if not was_shown(ladder, post, past, label.text) { return none }
+  Reversal { kind: :comes_back, earlier: before, label }
+}
+
+// Returns the stretch's first label whose words aren't those of `previous`. That comes after the
 // stretch's start if its rule took over with the same words.
-fn first_change(ladder: Ladder, rule: Size, post: Post, stretch: Stretch, before: Label) -> Label? {
+fn first_change(ladder: Ladder, post: Post, stretch: Stretch, previous: Label) -> Label? {
+  proved require is_true_to(ladder, post, stretch), is_latest(previous, ladder, post, stretch.from)
+  claim if result is some(label) {
+    stretch.from <= label.at < stretch.until
+      and is_shown(ladder, post, label)
+      and replaces(
+        ladder,
+        post,
+        if label.at == stretch.from { previous.at } else { label.at - 1 },
+        label.at,
+      )
+  }
+
+  claim every before: Instant, at: Instant {
+    if stretch.from <= at < stretch.until and replaces(ladder, post, before, at) {
+      result is some(label)
+        and label.at <= at
+        and before == if at == stretch.from { previous.at } else { at - 1 }
+    }
+  }
+
+  prove every before: Instant, at: Instant {
+    if stretch.from <= at < stretch.until and replaces(ladder, post, before, at) {
+      before == if at == stretch.from { previous.at } else { at - 1 }
+    }
+  } by {
+    prove ladder.winner(post, at - 1) is not none or at == stretch.from
+    prove ladder.winner(post, before) is not none and ladder.winner(post, previous.at) is not none
+  }
+
+  rule = try stretch.winner
   first = label_at(ladder, rule, post, stretch.from)
-  if first.text != before.text { return first }
+  if first.text != previous.text { return first }
 
   expiry = try ladder.expiry(post, stretch.from)
   if expiry < stretch.until { label_at(ladder, rule, post, expiry) } else { none }
 }
 
+fn was_shown(ladder: Ladder, post: Post, past: [Stretch], text: Str) -> Bool {
+  spec end = timeline.end_of(past, post)
+  proved require is_timeline(past, ladder, post, end)
+  claim result == any at: Instant { post.at <= at < end and says(ladder, post, at, text) }
+
+  proof timeline.hold_every_instant(past, post.at, end)
+  for stretch in past {
+    if shows(ladder, post, stretch, text) { return true }
+  }
+
+  false
+}
+
 // Whether the label is `text` at any instant of the stretch. A stretch can have billions of labels,
 // so this only looks at the counts that could give those words.
 fn shows(ladder: Ladder, post: Post, stretch: Stretch, text: Str) -> Bool {
+  proved require is_true_to(ladder, post, stretch), never_falls(ladder, post, stretch)
+  claim result == any at: Instant {
+    stretch.from <= at < stretch.until and says(ladder, post, at, text)
+  }
+
   rule = ladder.rules[stretch.winner else return false]
+  prove every at: Instant {
+    if stretch.from <= at < stretch.until {
+      words_at(ladder, post, at) == some(rule.words(post, at))
+    }
+  }
+
   measure = rule.wording.measure else return rule.label(post, stretch.from) == text
-  for count in rule.wording.possible_counts(text) {
+  counts = rule.wording.possible_counts(text)
+  for index, count in counts {
+    invariant every at: Instant {
+      if stretch.from <= at < stretch.until and says(ladder, post, at, text) {
+        counts[index..].has(post.count(measure, at))
+      }
+    }
+
     at = first_reaching(post, measure, count, stretch) else continue
+    prove every later: Instant {
+      if stretch.from <= later < stretch.until and post.count(measure, later) == count {
+        rule.shown_count(post, at) == rule.shown_count(post, later)
+      }
+    } by {
+      prove at <= later
+      prove rule.shown_count(post, at) <= rule.shown_count(post, later)
+    }
+
     if rule.label(post, at) == text { return true }
   }
 
@@ -71,6 +204,14 @@ fn shows(ladder: Ladder, post: Post, stretch: Stretch, text: Str) -> Bool {
 
 // Returns the stretch's first instant at which the measure is at least `count`.
 fn first_reaching(post: Post, measure: Measure, count: Count, stretch: Stretch) -> Instant? {
+  claim if result is some(at) {
+    stretch.from <= at < stretch.until and post.count(measure, at) >= count
+  }
+
+  claim every at: Instant {
+    if stretch.from <= at < (result else stretch.until) { post.count(measure, at) < count }
+  }
+
   var now = stretch.from
   while post.count(measure, now) < count {
     next = post.same_side_until(measure, count, now)
@@ -91,6 +232,9 @@ fn Label.is_at_least_as_old_as(self, other: Label?) -> Bool {
 }
 
 fn label_at(ladder: Ladder, rule: Size, post: Post, now: Instant) -> Label {
+  proved require post.at <= now and ladder.winner(post, now) == rule
+  claim result.at == now and is_shown(ladder, post, result)
+
   Label {
     at: now,
     text: ladder.rules[rule].label(post, now),
@@ -100,6 +244,19 @@ fn label_at(ladder: Ladder, rule: Size, post: Post, now: Instant) -> Label {
 }
 
 fn ages(rule: Rule, post: Post, now: Instant) -> Ages {
+  claim never panics
+
+  // "2 days ago" reads as two days and less than three, and a count of 0 as no time at all.
+  claim if rule.wording.measure is some(measure) {
+    count = post.count(measure, now)
+    result.from is some(from)
+      and from == count * measure.seconds_long
+      and result.below is some(below)
+      and below == from + if count == 0 { 1 } else { measure.seconds_long }
+  } else {
+    result == ages_by_tests(rule)
+  }
+
   measure = rule.wording.measure else return ages_by_tests(rule)
   count = i128(post.count(measure, now))
 
@@ -108,8 +265,23 @@ fn ages(rule: Rule, post: Post, now: Instant) -> Ages {
   Ages { from: count * measure.seconds_long, below: (count + 1) * measure.seconds_long }
 }
 
+spec fn Ages.has(self, seconds: Int) -> Bool {
+  (@from is not some(from) or from <= seconds) and (@below is not some(below) or seconds < below)
+}
+
 // Words with no count, such as "yesterday", mean what the rule's tests in its largest unit say.
 fn ages_by_tests(rule: Rule) -> Ages {
+  claim never panics
+  claim if rule.tests.is_empty() { result == Ages {} }
+  claim every largest in rule.tests {
+    if every test in rule.tests { Int(test.measure) <= Int(largest.measure) } {
+      every count: Count {
+        result.has(count * largest.measure.seconds_long)
+          == every test in rule.tests { test.measure != largest.measure or test.allows(count) }
+      }
+    }
+  }
+
   measure = rule.tests.max_by(test => Int(test.measure))?.measure else return Ages {}
   tests = rule.tests.filter(test => test.measure == measure)
   Ages {
@@ -121,5 +293,97 @@ fn ages_by_tests(rule: Rule) -> Ages {
       .filter_map(test => test.below)
       .min()
       .map(count => i128(count) * measure.seconds_long),
+  }
+}
+
+// What follows is README.md's definition, for any instant. It knows nothing of stretches.
+
+// The words of the post's label at an instant, or none in a gap.
+spec fn words_at(ladder: Ladder, post: Post, at: Instant) -> [u8]? {
+  winner = try ladder.winner(post, at)
+  ladder.rules[winner].words(post, at)
+}
+
+spec fn says(ladder: Ladder, post: Post, at: Instant, text: [u8]) -> Bool {
+  words_at(ladder, post, at) == some(text)
+}
+
+spec fn ages_at(ladder: Ladder, post: Post, at: Instant) -> Ages {
+  winner = ladder.winner(post, at) else return Ages {}
+  ages(ladder.rules[winner], post, at)
+}
+
+spec fn is_shown(ladder: Ladder, post: Post, label: Label) -> Bool {
+  post.at <= label.at
+    and ladder.winner(post, label.at) == label.rule
+    and says(ladder, post, label.at, label.text)
+    and label.ages == ages_at(ladder, post, label.at)
+}
+
+spec fn is_gap(ladder: Ladder, post: Post, from: Int, until: Int) -> Bool {
+  every at: Instant {
+    if from <= at < until { ladder.winner(post, at) is none }
+  }
+}
+
+// Whether the label at `at` has other words than the one at `before`, with at most a gap between.
+spec fn replaces(ladder: Ladder, post: Post, before: Instant, at: Instant) -> Bool {
+  post.at <= before < at
+    and is_gap(ladder, post, before + 1, at)
+    and words_at(ladder, post, before) is some(one)
+    and words_at(ladder, post, at) is some(other)
+    and one != other
+}
+
+spec fn reads_younger(ladder: Ladder, post: Post, at: Instant, than: Instant) -> Bool {
+  ages_at(ladder, post, at).below is some(below)
+    and ages_at(ladder, post, than).from is some(from)
+    and below <= from
+}
+
+// Whether words that were shown earlier replace those at `before`, and don't read as older.
+spec fn comes_back(ladder: Ladder, post: Post, before: Instant, at: Instant) -> Bool {
+  replaces(ladder, post, before, at)
+    and not reads_younger(ladder, post, before, at)
+    and any earlier: Instant {
+      post.at <= earlier < at and words_at(ladder, post, earlier) == words_at(ladder, post, at)
+    }
+}
+
+spec fn is_real(ladder: Ladder, post: Post, found: Reversal) -> Bool {
+  at = found.label.at
+  is_shown(ladder, post, found.label)
+    and is_shown(ladder, post, found.earlier)
+    and found.earlier.at < at
+    and match found.kind {
+      :reads_younger => reads_younger(ladder, post, at, found.earlier.at)
+        and any before: Instant { replaces(ladder, post, before, at) }
+      :comes_back => comes_back(ladder, post, found.earlier.at, at)
+    }
+}
+
+spec fn has_step_back(reversals: [Reversal], after: Int, last: Int) -> Bool {
+  any found in reversals {
+    found.kind is :reads_younger and after < found.label.at <= last
+  }
+}
+
+// Whenever a new label reads as younger than an earlier one, a step back is reported between them.
+spec fn has_every_step_back(reversals: [Reversal], ladder: Ladder, post: Post, end: Int) -> Bool {
+  every earlier: Instant, before: Instant, at: Instant {
+    if post.at <= earlier < at < end
+        and replaces(ladder, post, before, at)
+        and reads_younger(ladder, post, at, earlier) {
+      has_step_back(reversals, earlier, at)
+    }
+  }
+}
+
+// Whenever a label comes back, that instant is reported.
+spec fn has_every_return(reversals: [Reversal], ladder: Ladder, post: Post, end: Int) -> Bool {
+  every before: Instant, at: Instant {
+    if at < end and comes_back(ladder, post, before, at) {
+      any found in reversals { found.label.at == at }
+    }
   }
 }

@@ -45,6 +45,8 @@ pub spec fn is_timeline(found: [Stretch], ladder: Ladder, post: Post, end: Int) 
   }
 }
 
+pub spec fn end_of(found: [Stretch], post: Post) -> Int { found.last()?.until else post.at }
+
 pub spec fn covers(found: [Stretch], start: Int, end: Int) -> Bool {
   if found.size == 0 { return start == end }
   found[0].from == start

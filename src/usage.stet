@@ -46,11 +46,9 @@ pub spec fn is_updated(
   }
 }
 
-spec fn end_of(stretches: [Stretch], post: Post) -> Int { stretches.last()?.until else post.at }
-
 // Adds one post's timeline to `usages`, which has an item for each rule.
 pub fn record(edit usages: List<Usage>, ladder: Ladder, post: Post, stretches: [Stretch]) {
-  spec end = end_of(stretches, post)
+  spec end = timeline.end_of(stretches, post)
   proved require usages.size == ladder.rules.size, is_timeline(stretches, ladder, post, end)
   claim usages.size == ladder.rules.size
   claim every index, usage in usages {

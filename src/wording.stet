@@ -66,6 +66,14 @@ pub fn Wording.render(self, count: Count, posted: LocalTime) -> Text {
 
 // Returns every count that could be worded as `text`, and maybe some others.
 pub fn Wording.possible_counts(self, text: Str) -> List<Count> {
+  claim every count: Count, posted: LocalTime {
+    if @measure is not none and spelled(@pieces_for(count), count, posted) == text {
+      result.has(count)
+    }
+  } by {
+    count_appears(@pieces_for(count), count, posted)
+  }
+
   numbers_in(text) + @forms.filter_map(form => form.condition.single_number())
 }
 
@@ -73,10 +81,29 @@ const max_int_chars = 20
 
 // A wording may put digits right beside its count, so "12" holds 1 and 2 as well as 12.
 fn numbers_in(text: [u8]) -> List<Count> {
+  claim every count: Count, start: Size {
+    if is_written_at(text, count, start) { result.has(count) }
+  }
+
   var numbers = List<Count>()
   for start in 0..text.size {
+    invariant every count: Count, done: Size {
+      if done < start and is_written_at(text, count, done) { numbers.has(count) }
+    }
+
     if not (text[start] is '0'..='9' | '-') { continue }
     for end in start + 1..min(start + max_int_chars, text.size) + 1 {
+      invariant every count: Count, done: Size {
+        is_done = done < start or (done == start and start + signed_decimal(count).size < end)
+        if is_done and is_written_at(text, count, done) { numbers.has(count) }
+      }
+
+      prove every count: Count {
+        if text[start..end] == signed_decimal(count) { parsed_int(text[start..end]) == count }
+      } by {
+        int_reads_back(count, 0)
+      }
+
       if text[start..end].to_int() is some(number) and Count.of(number) is some(count) {
         numbers.push(count)
       }
@@ -84,6 +111,18 @@ fn numbers_in(text: [u8]) -> List<Count> {
   }
 
   numbers
+}
+
+spec fn is_written_at(text: [u8], count: Int, start: Int) -> Bool {
+  end = start + signed_decimal(count).size
+  0 <= start < end <= text.size and text[start..end] == signed_decimal(count)
+}
+
+proof fn count_appears(pieces: [Piece], count: Count, posted: LocalTime) {
+  spec text = spelled(pieces, count, posted)
+  claim if shows_count(pieces) {
+    any start in 0..text.size { is_written_at(text, count, start) }
+  }
 }
 
 // The pieces' words, one after another.
