@@ -138,7 +138,6 @@ fn first_change(ladder: Ladder, post: Post, stretch: Stretch, previous: Label) -
     }
   } by {
     prove ladder.winner(post, at - 1) is not none or at == stretch.from
-    prove ladder.winner(post, before) is not none and ladder.winner(post, previous.at) is not none
   }
 
   rule = try stretch.winner
@@ -191,9 +190,6 @@ fn shows(ladder: Ladder, post: Post, stretch: Stretch, text: Str) -> Bool {
       if stretch.from <= later < stretch.until and post.count(measure, later) == count {
         rule.shown_count(post, at) == rule.shown_count(post, later)
       }
-    } by {
-      prove at <= later
-      prove rule.shown_count(post, at) <= rule.shown_count(post, later)
     }
 
     if rule.label(post, at) == text { return true }

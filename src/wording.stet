@@ -87,21 +87,11 @@ fn numbers_in(text: [u8]) -> List<Count> {
 
   var numbers = List<Count>()
   for start in 0..text.size {
-    invariant every count: Count, done: Size {
-      if done < start and is_written_at(text, count, done) { numbers.has(count) }
-    }
-
     if not (text[start] is '0'..='9' | '-') { continue }
     for end in start + 1..min(start + max_int_chars, text.size) + 1 {
       invariant every count: Count, done: Size {
         is_done = done < start or (done == start and start + signed_decimal(count).size < end)
         if is_done and is_written_at(text, count, done) { numbers.has(count) }
-      }
-
-      prove every count: Count {
-        if text[start..end] == signed_decimal(count) { parsed_int(text[start..end]) == count }
-      } by {
-        int_reads_back(count, 0)
       }
 
       if text[start..end].to_int() is some(number) and Count.of(number) is some(count) {

@@ -66,9 +66,7 @@ proof fn ages_with_its_count(
   if rule.wording.measure is some(measure) {
     prove ages(rule, post, earlier).from is some(from)
       and from == post.count(measure, earlier) * measure.seconds_long
-    prove has_aged(ladder, post, earlier, later) by { cases measure }
   } else {
-    prove ages(rule, post, earlier) == ages(rule, post, later)
     if rule.tests.max_by(test => Int(test.measure)) is some(largest) {
       spec count = post.count(largest.measure, later)
       prove ages_by_tests(rule).has(count * largest.measure.seconds_long)
