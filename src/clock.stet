@@ -39,10 +39,21 @@ pub fn format(viewer: Zone, at: Instant) -> Text {
   }
 }
 
-pub fn moment(at: Instant) -> Moment { Moment.epoch() + at * 1us }
+pub fn moment(at: Instant) -> Moment {
+  claim result.micros() == at
+
+  Moment.epoch() + at * 1us
+}
 
 // Returns the same date and time in UTC, that many years later, or none if that's out of range.
 pub fn years_after(at: Instant, years: Years) -> Instant? {
+  claim (result is none) == (time.date(moment(at)).year + years > 9998)
+  claim if result is some(end) {
+    at < end
+      and time.date(moment(end)) == time.date(moment(at)).plus_months(12 * years)
+      and (end - at) % micros_per_day == 0
+  }
+
   date = time.date(moment(at))
   Instant.of(at + time.days_between(date, try date.plus_months(12 * years)) * micros_per_day)
 }

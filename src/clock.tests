@@ -24,6 +24,12 @@ test "what's written reads back as the same instant" (at: Instant) {
   expect parse(format(viewer, at)) == at
 }
 
+test "a trace from 29 February ends on the 28th if that year has no 29th" {
+  leap_day = instant("2024-02-29T12:00:00.5Z")
+  expect years_after(leap_day, 1) == instant("2025-02-28T12:00:00.5Z")
+  expect years_after(leap_day, 4) == instant("2028-02-29T12:00:00.5Z")
+}
+
 test "the date is the viewer's" {
   expect date_in("America/New_York", "2026-03-08T04:59:59.999999Z") == "2026-03-07"
   expect date_in("America/New_York", "2026-03-08T05:00:00Z") == "2026-03-08"
