@@ -16,3 +16,14 @@ trace_all_time() {
 # Those years have 3,651,329 days.
 trace_all_time calendar_days 3651329
 trace_all_time seconds $((3651329 * 86400 - 1))
+
+# A label comes back from among 300 billion, and is sought through a thousand rules' turns.
+{
+  seq 1000 | sed 's/.*/when hours < &: {days} days, in hour &/'
+  printf 'when years < 9990: {seconds}s\notherwise: 123456789012s\n'
+} > ladder
+code=0
+"$PROGRAM" trace ladder -z UTC --years 9997 --show faults 0001-01-01T00:00:00Z > out || code=$?
+[ "$code" = 1 ]
+grep -q '^backward: at 9991-01-01T00:00:00+00:00, "123456789012s" (line 1002) comes back after ' out
+grep -q ': 1 fault$' out
