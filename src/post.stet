@@ -18,6 +18,17 @@ pub table Measure | seconds_long: Int | is_elapsed: Bool {
   calendar_years  | 31_556_952        | false
 }
 
+// No count depends on a calendar unit's length, but the age that a label reads as does.
+pub proof fn units_have_their_lengths(measure: Measure, other: Measure) {
+  spec day = 24h.seconds()
+  spec cycle = 146_097 * day  // The calendar repeats every 400 years.
+  claim if measure is :days | :calendar_days { measure.seconds_long == day }
+  claim if measure is :weeks | :calendar_weeks { measure.seconds_long == 7 * day }
+  claim if measure is :months | :calendar_months { 4800 * measure.seconds_long == cycle }
+  claim if measure is :years | :calendar_years { 400 * measure.seconds_long == cycle }
+  claim if Int(measure) < Int(other) { measure.seconds_long <= other.seconds_long }
+}
+
 pub type Weekday = monday | tuesday | wednesday | thursday | friday | saturday | sunday
 
 // Twelve digits hold the seconds between any two instants.
