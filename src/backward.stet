@@ -346,7 +346,7 @@ spec fn comes_back(ladder: Ladder, post: Post, before: Instant, at: Instant) -> 
     }
 }
 
-spec fn is_real(ladder: Ladder, post: Post, found: Reversal) -> Bool {
+pub spec fn is_real(ladder: Ladder, post: Post, found: Reversal) -> Bool {
   at = found.label.at
   is_shown(ladder, post, found.label)
     and is_shown(ladder, post, found.earlier)
@@ -365,7 +365,12 @@ spec fn has_step_back(reversals: [Reversal], after: Int, last: Int) -> Bool {
 }
 
 // Whenever a new label reads as younger than an earlier one, a step back is reported between them.
-spec fn has_every_step_back(reversals: [Reversal], ladder: Ladder, post: Post, end: Int) -> Bool {
+pub spec fn has_every_step_back(
+  reversals: [Reversal],
+  ladder: Ladder,
+  post: Post,
+  end: Int,
+) -> Bool {
   every earlier: Instant, before: Instant, at: Instant {
     if post.at <= earlier < at < end
         and replaces(ladder, post, before, at)
@@ -376,7 +381,7 @@ spec fn has_every_step_back(reversals: [Reversal], ladder: Ladder, post: Post, e
 }
 
 // Whenever a label comes back, that instant is reported.
-spec fn has_every_return(reversals: [Reversal], ladder: Ladder, post: Post, end: Int) -> Bool {
+pub spec fn has_every_return(reversals: [Reversal], ladder: Ladder, post: Post, end: Int) -> Bool {
   every before: Instant, at: Instant {
     if at < end and comes_back(ladder, post, before, at) {
       any found in reversals { found.label.at == at }

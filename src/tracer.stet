@@ -70,6 +70,13 @@ fn Tracer.examine(edit self, post: Post, end: Instant) -> Findings {
     is_unlabeled == any gap in result.gaps { gap.from <= at < gap.until }
   }
 
+  // The backward labels are real, and none is missed.
+  claim every found in result.reversals {
+    found.label.at < end and backward.is_real(@ladder, post, found)
+  }
+
+  claim backward.has_every_step_back(result.reversals, @ladder, post, end)
+  claim backward.has_every_return(result.reversals, @ladder, post, end)
   claim @fault_count == old @fault_count + result.gaps.size + result.reversals.size
 
   stretches = timeline.stretches(@ladder, post, end)
