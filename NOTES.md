@@ -15,6 +15,7 @@
 4. When several rules match, the first one listed wins.
 5. A count gets the plural form that its language gives it.
 6. A trace misses no gap, however short, and never calls a rule unused if it gave a label.
+7. A trace reports a label as running backward only if it does, and misses no step back.
 
 ## Other rules
 - Times are kept to the microsecond, in the years 1 to 9998 in UTC. An expiry of `never` means that
@@ -27,6 +28,15 @@
 - A negative count takes the plural form `other`. If two forms fit a count, the one set first wins.
 - A trace begins at the post, so a rule for posts from the future alone, such as `seconds < 0`, is
   reported as unused. It ends just before the same time in UTC, `--years` later.
+- A trace from 29 February ends on the 28th, in a year that has no 29th.
+- One step back is reported once: after "yesterday", "5h" is a fault, but "6h" isn't another. From
+  then on, a label is only checked for reading younger against those since that step. The fault names
+  the one that reads as oldest, and the latest of those if there's a tie.
+- Only a change of words can run backward. Words that two rules give are read by whichever rule gives
+  them at the time. A plural form that leaves out its count still reads as that count. A calendar
+  measure is taken as a larger unit than the other one of its length, so `calendar_days` outranks
+  `days`.
+- A rule that never wins is reported with the rule that beat it first.
 - A label that comes back isn't a fault if only a gap came between, or if it reads as older than the
   label that it replaces. When labels are compared, a month or a year has its average length.
 - A bad timestamp stops the run. The output for the posts before it is still printed.

@@ -81,13 +81,41 @@ A rule with nothing after its colon has a line for each of the language's plural
 
 ## What's proved, and what's tested
 
-Proved, for every ladder, zone, post and instant, taking the zone's offsets as given:
+Proved, for every ladder that has been read, and every zone, post and instant:
+- Each of the eleven measures counts what the table above says. In particular, `calendar_days` is 1
+  exactly when the post is from the date before the one on the viewer's clock.
+- A test passes just when its count is among those that its comparison names. The first rule whose
+  tests all pass wins, and there's a gap only if there's no such rule.
+- The label is the winning rule's wording, with the count of the measure that it names and the post's
+  date on the viewer's clock. It's in the first plural form whose condition fits the count, or else in
+  `other`. A plural form that leaves out the count is shown for only one number.
 - A label stays the same until its expiry, and is different at that instant.
-- `calendar_days` is 1 exactly when the post is from the date before the one on the viewer's clock.
-- The first rule that matches wins, and there's a gap only if none matches.
-- A trace's timeline covers every instant, and names the right rule or a gap for each.
+- A trace's timeline covers every instant from the post until `--years` later, and names the right
+  rule or a gap for each. The gaps that it finds hold just the instants that have no label.
+- After any number of posts, a rule is recorded as unused just when it gave none of them a label, and
+  as never matching just when it matched at no instant. A rule that's said to beat it really did.
+- Each backward label that a trace finds really runs backward. It finds every label that comes back,
+  apart from the two cases that NOTES.md excuses. If a new label reads as younger than an earlier one,
+  it finds a step back after the earlier one and no later than the new one.
 
-Only tested: reading ladders and times, the other measures' counts, whether a test passes, plural forms
-and wording, finding unused rules and backward labels, and printing. test/model.py compares labels,
-expiries, gaps and unused rules with a slow model in Python, around eight awkward dates. Backward
-labels are tested by examples alone.
+The proofs take the zone's offsets as given, along with the date arithmetic of Stet's libraries. They
+are about calls that return, and only the search for an expiry is proved to end. They begin with the
+values that were read, and stop at the results that are printed.
+
+Checked each time a ladder is read, and relied on by the proofs: a wording shows only one measure, and
+a plural form either shows its count or stands for a single number.
+
+Only tested:
+- Reading ladders, plural conditions and times, and passing the command line's zone and the ladder's
+  settings to the proved code. Whether a ladder's plural conditions are right for its language is up
+  to its author.
+- Printing, and the exit code.
+- That one step back is reported only once, and which earlier label or winning rule a fault names
+  when several would do.
+
+test/model.py compares labels, expiries and all that `trace --show labels` prints with a slow model in
+Python, on 2,080 random ladders around eight awkward dates. It draws every measure, comparison and
+placeholder, and posts with fractions of a second, and applies the definition of a backward label to
+every change of label. It also compares the plural forms of five languages with rules written out by
+hand. It needs python3 and the system's zone files. test/large.sh runs a million posts and the longest
+traces.
