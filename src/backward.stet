@@ -2,7 +2,8 @@
 // by the true age: "2 days ago" reads as two or three days, even for a post that's 25 hours old.
 import ./clock { Instant }
 import ./ladder { Ladder, Rule }
-import ./post { Count, Measure, Post }
+import ./post { Count, Post }
+import ./repeats { says, words_at }
 import ./timeline { Stretch, is_timeline, is_true_to, never_falls }
 
 part proofs/backward
@@ -105,7 +106,7 @@ fn reversal_in(
   }
 
   if label.at > stretch.from or before.is_younger_than(label) { return none }
-  if not was_shown(ladder, post, past, label.text) { return none }
+  if not repeats.was_shown(ladder, post, past, label.text) { return none }
   Reversal { kind: :comes_back, earlier: before, label }
 }
 
@@ -146,76 +147,6 @@ fn first_change(ladder: Ladder, post: Post, stretch: Stretch, previous: Label) -
 
   expiry = try ladder.expiry(post, stretch.from)
   if expiry < stretch.until { label_at(ladder, rule, post, expiry) } else { none }
-}
-
-fn was_shown(ladder: Ladder, post: Post, past: [Stretch], text: Str) -> Bool {
-  spec end = timeline.end_of(past, post)
-  proved require is_timeline(past, ladder, post, end)
-  claim result == any at: Instant { post.at <= at < end and says(ladder, post, at, text) }
-
-  proof timeline.hold_every_instant(past, post.at, end)
-  for stretch in past {
-    if shows(ladder, post, stretch, text) { return true }
-  }
-
-  false
-}
-
-// Whether the label is `text` at any instant of the stretch. A stretch can have billions of labels,
-// so this only looks at the counts that could give those words.
-fn shows(ladder: Ladder, post: Post, stretch: Stretch, text: Str) -> Bool {
-  proved require is_true_to(ladder, post, stretch), never_falls(ladder, post, stretch)
-  claim result == any at: Instant {
-    stretch.from <= at < stretch.until and says(ladder, post, at, text)
-  }
-
-  rule = ladder.rules[stretch.winner else return false]
-  prove every at: Instant {
-    if stretch.from <= at < stretch.until {
-      words_at(ladder, post, at) == some(rule.words(post, at))
-    }
-  }
-
-  measure = rule.wording.measure else return rule.label(post, stretch.from) == text
-  counts = rule.wording.possible_counts(text)
-  for index, count in counts {
-    invariant every at: Instant {
-      if stretch.from <= at < stretch.until and says(ladder, post, at, text) {
-        counts[index..].has(post.count(measure, at))
-      }
-    }
-
-    at = first_reaching(post, measure, count, stretch) else continue
-    prove every later: Instant {
-      if stretch.from <= later < stretch.until and post.count(measure, later) == count {
-        rule.shown_count(post, at) == rule.shown_count(post, later)
-      }
-    }
-
-    if rule.label(post, at) == text { return true }
-  }
-
-  false
-}
-
-// Returns the stretch's first instant at which the measure is at least `count`.
-fn first_reaching(post: Post, measure: Measure, count: Count, stretch: Stretch) -> Instant? {
-  claim if result is some(at) {
-    stretch.from <= at < stretch.until and post.count(measure, at) >= count
-  }
-
-  claim every at: Instant {
-    if stretch.from <= at < (result else stretch.until) { post.count(measure, at) < count }
-  }
-
-  var now = stretch.from
-  while post.count(measure, now) < count {
-    next = post.same_side_until(measure, count, now)
-    if next >= stretch.until { return none }
-    now = next
-  }
-
-  now
 }
 
 fn Label.is_younger_than(self, other: Label) -> Bool {
@@ -293,16 +224,6 @@ fn ages_by_tests(rule: Rule) -> Ages {
 }
 
 // What follows is README.md's definition, for any instant. It knows nothing of stretches.
-
-// The words of the post's label at an instant, or none in a gap.
-spec fn words_at(ladder: Ladder, post: Post, at: Instant) -> [u8]? {
-  winner = try ladder.winner(post, at)
-  ladder.rules[winner].words(post, at)
-}
-
-spec fn says(ladder: Ladder, post: Post, at: Instant, text: [u8]) -> Bool {
-  words_at(ladder, post, at) == some(text)
-}
 
 spec fn ages_at(ladder: Ladder, post: Post, at: Instant) -> Ages {
   winner = ladder.winner(post, at) else return Ages {}
