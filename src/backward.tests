@@ -74,6 +74,33 @@ test "a label comes back even if it was first shown in the middle of a rule's tu
     == ["86399999s, 12345678s: comes_back"]
 }
 
+test "a label comes back even if its new rule takes it for an older post's" {
+  minutes = `when minutes < 60: {minutes} min`
+  expect reversals([minutes, `when hours < 24: {hours} min`]) == ["59 min, 1 min: comes_back"]
+  expect reversals([minutes, `otherwise: {hours} min`]) == ["59 min, 1 min: comes_back"]
+  expect reversals([minutes, `otherwise: {hours} h`]) == []
+  expect reversals(["when hours < 1: now", `when days < 1: {hours}h`, "when days = 1..6: now"])
+    == ["23h, now: comes_back"]
+}
+
+test "a label comes back in the middle of a rule's turn" {
+  slip = samples.english.replace(`{hours} hours`, `{hours} minutes`)
+  expect reversals([slip]) == ["an hour ago, 2 minutes ago: comes_back"]
+
+  // The earlier turn has one label, and the later one has millions.
+  expect reversals(["when days < 1: 12345678s", `otherwise: {seconds}s`])
+    == ["12345677s, 12345678s: comes_back"]
+}
+
+test "a label comes back within one rule's turn" {
+  settings: List<Str> = ["plural zero: n = 0", "plural one: n = 1", "plural two: n = 2"]
+  rule: List<Str> = ["otherwise:", "zero: now", "one: a day", `other: {days}d`]
+  expect reversals(settings + rule + ["two: now"]) == ["a day, now: comes_back"]
+  expect reversals(settings + rule + ["two: 5d"]) == ["4d, 5d: comes_back"]
+  expect reversals(settings + rule + [`two: 1{days}d`]) == ["11d, 12d: comes_back"]
+  expect reversals(settings + rule + [each("two: a day", "two: 2d", "two: 3d")]) == []
+}
+
 test "a count that the calendar skipped doesn't come back" {
   ladder: List<Str> = [`when calendar_days < 5: {calendar_days}d`, "otherwise: 2d"]
   expect reversals(ladder, "Pacific/Apia", "2011-12-27T12:00:00-10:00") == ["4d, 2d: comes_back"]
