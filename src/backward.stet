@@ -33,6 +33,7 @@ pub fn find(ladder: Ladder, post: Post, stretches: [Stretch]) -> List<Reversal> 
   claim every found in result { found.label.at < end and is_real(ladder, post, found) }
   claim has_every_step_back(result, ladder, post, end)
   claim has_every_return(result, ladder, post, end)
+  claim has_every_repeat(result, ladder, post, end)
 
   var reversals = List<Reversal>(), previous: Label? = none, oldest: Label? = none
   for index, stretch in stretches {
@@ -92,7 +93,9 @@ fn reversal_in(
   }
 
   claim every before: Instant, at: Instant {
-    if stretch.from <= at < stretch.until and comes_back(ladder, post, before, at) {
+    if stretch.from <= at < stretch.until
+        and comes_back(ladder, post, before, at)
+        and not reads_younger(ladder, post, before, at) {
       result is some(found) and found.label.at == at
     }
   }
@@ -258,13 +261,11 @@ spec fn reads_younger(ladder: Ladder, post: Post, at: Instant, than: Instant) ->
     and below <= from
 }
 
-// Whether words that were shown earlier replace those at `before`, and don't read as older.
+// Whether words that were shown earlier replace those at `before`.
 spec fn comes_back(ladder: Ladder, post: Post, before: Instant, at: Instant) -> Bool {
-  replaces(ladder, post, before, at)
-    and not reads_younger(ladder, post, before, at)
-    and any earlier: Instant {
-      post.at <= earlier < at and words_at(ladder, post, earlier) == words_at(ladder, post, at)
-    }
+  replaces(ladder, post, before, at) and any earlier: Instant {
+    post.at <= earlier < at and words_at(ladder, post, earlier) == words_at(ladder, post, at)
+  }
 }
 
 pub spec fn is_real(ladder: Ladder, post: Post, found: Reversal) -> Bool {
@@ -301,10 +302,31 @@ pub spec fn has_every_step_back(
   }
 }
 
-// Whenever a label comes back, that instant is reported.
+spec fn has_fault(reversals: [Reversal], after: Int, last: Int) -> Bool {
+  any found in reversals { after < found.label.at <= last }
+}
+
+// Whether the label changes at `at` to the words that it had at `earlier`.
+pub spec fn is_repeat(ladder: Ladder, post: Post, earlier: Instant, at: Instant) -> Bool {
+  post.at <= earlier < at
+    and words_at(ladder, post, earlier) == words_at(ladder, post, at)
+    and any before: Instant { replaces(ladder, post, before, at) }
+}
+
+// Whenever a reader sees the same words twice with others between, a fault is reported between the
+// two, whatever age the rules take those words for.
+pub spec fn has_every_repeat(reversals: [Reversal], ladder: Ladder, post: Post, end: Int) -> Bool {
+  every earlier: Instant, at: Instant {
+    if at < end and is_repeat(ladder, post, earlier, at) { has_fault(reversals, earlier, at) }
+  }
+}
+
+// Whenever a label comes back and doesn't read as older, that very instant is reported.
 pub spec fn has_every_return(reversals: [Reversal], ladder: Ladder, post: Post, end: Int) -> Bool {
   every before: Instant, at: Instant {
-    if at < end and comes_back(ladder, post, before, at) {
+    if at < end
+        and comes_back(ladder, post, before, at)
+        and not reads_younger(ladder, post, before, at) {
       any found in reversals { found.label.at == at }
     }
   }

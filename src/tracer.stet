@@ -25,10 +25,13 @@ pub type Tracer {
   // What's recorded of each rule is true of every instant of all the posts so far.
   claim every index, usage in @usages { is_true_of(usage, @ladder, index, @traces) }
 
-  // While there are no faults, each of those posts has had a label at every instant.
+  // While there are no faults, each of those posts has had a label at every instant, and none
+  // of its labels has come back.
   claim @fault_count >= 0
     and if @fault_count == 0 {
-      every trace in @traces { not has_gap(@ladder, trace) }
+      every trace in @traces {
+        not has_gap(@ladder, trace) and not has_repeat(@ladder, trace)
+      }
     }
 
 // A post that was followed until `end`.
@@ -49,6 +52,12 @@ spec fn is_true_of(usage: Usage, ladder: Ladder, index: Int, traces: [Trace]) ->
 spec fn has_gap(ladder: Ladder, trace: Trace) -> Bool {
   any at: Instant {
     trace.post.at <= at < trace.end and ladder.winner(trace.post, at) is none
+  }
+}
+
+spec fn has_repeat(ladder: Ladder, trace: Trace) -> Bool {
+  any earlier: Instant, at: Instant {
+    at < trace.end and backward.is_repeat(ladder, trace.post, earlier, at)
   }
 }
 
@@ -77,6 +86,7 @@ fn Tracer.examine(edit self, post: Post, end: Instant) -> Findings {
 
   claim backward.has_every_step_back(result.reversals, @ladder, post, end)
   claim backward.has_every_return(result.reversals, @ladder, post, end)
+  claim backward.has_every_repeat(result.reversals, @ladder, post, end)
   claim @fault_count == old @fault_count + result.gaps.size + result.reversals.size
 
   stretches = timeline.stretches(@ladder, post, end)

@@ -328,17 +328,20 @@ def backward(post, looks):
         return (f'backward: at {stamp(post, look.at)}, "{look.label}" ({rule_name(look)}) '
                 f'{verb} "{earlier.label}" ({rule_name(earlier)})')
 
-    seen, previous, oldest = set(), None, None
+    seen, since_fault, previous, oldest = set(), set(), None, None
     for look in (look for look in looks if look.rules):
         if previous and previous.label != look.label:
             if look.reading.limit <= oldest.reading.youngest:
                 yield fault(look, "comes after", oldest)
-                oldest = None  # One step back is reported once.
-            elif look.label in seen and look.reading.youngest < previous.reading.limit:
+                oldest, since_fault = None, set()  # One step back is reported once.
+            elif look.label in (seen if look.reading.youngest < previous.reading.limit
+                                else since_fault):
                 yield fault(look, "comes back after", previous)
+                since_fault = set()
         if not oldest or look.reading.youngest >= oldest.reading.youngest:
             oldest = look
         seen.add(look.label)
+        since_fault.add(look.label)
         previous = look
 
 
