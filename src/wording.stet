@@ -3,6 +3,8 @@ import zone { LocalTime }
 import ./plural { Condition }
 import ./post { Count, Measure }
 
+part proofs/wording
+
 pub type WeekdayNames = List<Text> where it.size == 7  // From Monday.
 pub type MonthNames = List<Text> where it.size == 12
 
@@ -48,8 +50,14 @@ pub fn Wording.pieces_for(self, count: Count) -> [Piece] {
 pub fn Wording.render(self, count: Count, posted: LocalTime) -> Text {
   claim result == spelled(@pieces_for(count), count, posted)
 
+  spell(@pieces_for(count), count, posted)
+}
+
+fn spell(pieces: [Piece], count: Count, posted: LocalTime) -> Text {
+  claim result == spelled(pieces, count, posted)
+
   var text = ""
-  for piece in @pieces_for(count) {
+  for piece in pieces {
     match piece {
       :literal(words) => text.add(words)
       :count(_) => text.add("{count}")
@@ -63,6 +71,78 @@ pub fn Wording.render(self, count: Count, posted: LocalTime) -> Text {
 
   text
 }
+
+// Returns false only if the two wordings can't give this post the same words, at any counts.
+pub fn Wording.may_match(self, other: Wording, posted: LocalTime) -> Bool {
+  claim every count: Count, other_count: Count {
+    if @words(count, posted) == other.words(other_count, posted) { result }
+  } by {
+    has_its_outline(self, count, posted)
+    has_its_outline(other, other_count, posted)
+  }
+
+  outlines = @outlines(posted)
+  other.outlines(posted).any(outline => outlines.has(outline))
+}
+
+// Returns false only if each count gives this post different words.
+pub fn Wording.may_repeat(self, posted: LocalTime) -> Bool {
+  claim every count: Count, other_count: Count {
+    if count != other_count and @words(count, posted) == @words(other_count, posted) { result }
+  } by {
+    has_its_outline(self, count, posted)
+    has_its_outline(self, other_count, posted)
+    counts_differ(@pieces_for(count), count, other_count, posted)
+    if @measure is not none { one_form_never_repeats(self, count, other_count) }
+  }
+
+  @measure is none or @has_lookalike_forms(@outlines(posted))
+}
+
+// Whether two forms have the same outline, unless they're written alike and show their count.
+fn Wording.has_lookalike_forms(self, outlines: [List<u8>]) -> Bool {
+  claim every one in 0..outlines.size, another in 0..outlines.size {
+    if one != another and outlines[one] == outlines[another] and not result {
+      @form(one) == @form(another) and shows_count(@form(one))
+    }
+  }
+
+  for one in 0..outlines.size {
+    for another in 0..one {
+      is_same_form = @form(one) == @form(another) and shows_count(@form(one))
+      if outlines[one] == outlines[another] and not is_same_form { return true }
+    }
+  }
+
+  false
+}
+
+// The pieces of each plural form, and then those of `other`.
+fn Wording.form(self, index: Size) -> [Piece] {
+  if index < @forms.size { @forms[index].pieces } else { @other }
+}
+
+// Each form's words without their numbers, which are the same at every count.
+fn Wording.outlines(self, posted: LocalTime) -> List<List<u8>> {
+  claim result.size == @forms.size + 1
+  claim every index in 0..result.size {
+    every count: Count {
+      result[index] == without_numbers(spelled(@form(index), count, posted))
+    }
+  }
+
+  List.filled_by(@forms.size + 1, index => outline(@form(index), posted))
+}
+
+fn outline(pieces: [Piece], posted: LocalTime) -> List<u8> {
+  claim every count: Count { result == without_numbers(spelled(pieces, count, posted)) } by {
+    only_numbers_vary(pieces, count, posted)
+  }
+
+  spell(pieces, 0, posted).bytes.filter(byte => not is_in_number(byte))
+}
+
+fn is_in_number(byte: u8) -> Bool { byte is '0'..='9' | '-' }
 
 // Returns every count that could be worded as `text`, and maybe some others.
 pub fn Wording.possible_counts(self, text: Str) -> List<Count> {
@@ -87,7 +167,7 @@ fn numbers_in(text: [u8]) -> List<Count> {
 
   var numbers = List<Count>()
   for start in 0..text.size {
-    if not (text[start] is '0'..='9' | '-') { continue }
+    if not is_in_number(text[start]) { continue }
     for end in start + 1..min(start + max_int_chars, text.size) + 1 {
       invariant every count: Count, done: Size {
         is_done = done < start or (done == start and start + signed_decimal(count).size < end)
@@ -113,6 +193,10 @@ proof fn count_appears(pieces: [Piece], count: Count, posted: LocalTime) {
   claim if shows_count(pieces) {
     any start in 0..text.size { is_written_at(text, count, start) }
   }
+}
+
+pub spec fn Wording.words(self, count: Count, posted: LocalTime) -> [u8] {
+  spelled(@pieces_for(count), count, posted)
 }
 
 // The pieces' words, one after another.

@@ -1,0 +1,25 @@
+import ./ladder_file
+
+fn wording_of(lines: [Str]) -> Wording { ladder_file.parse(lines.join("\n")).rules[0].wording }
+
+fn posted() -> LocalTime { zone.Zone.new_utc().to_local(Moment.epoch()) }
+
+fn may_match(one: Str, other: Str) -> Bool {
+  wording_of(["otherwise: {one}"]).may_match(wording_of(["otherwise: {other}"]), posted())
+}
+
+fn may_repeat(one: Str, other: Str) -> Bool {
+  wording_of(["plural one: n = 1", "otherwise:", "one: {one}", "other: {other}"])
+    .may_repeat(posted())
+}
+
+test "two wordings may only match if they differ in nothing but numbers" {
+  expect may_match(`{minutes} min`, each(`{hours} min`, "-5 min", `1{days} min`))
+  expect may_match(`at {posted.time}`, `at 00:{minutes}`)
+  expect not may_match(`{minutes} min`, each(`{minutes} mins`, `{hours} h`, "a min"))
+}
+
+test "a wording may only repeat itself if two of its forms look alike" {
+  expect may_repeat(each("5h", `1{hours}h`), `{hours}h`)
+  expect not may_repeat(each("an hour", `{hours} hour`, `{hours}h`), `{hours}h`)
+}
