@@ -16,6 +16,7 @@
 5. A count gets the plural form that its language gives it.
 6. A trace misses no gap, however short, and never calls a rule unused if it gave a label.
 7. A trace reports a label as running backward only if it does, and misses no step back.
+8. A trace in which a label comes back after another always has a fault.
 
 ## Other rules
 - Times are kept to the microsecond, in the years 1 to 9998 in UTC. An expiry of `never` means that
@@ -37,8 +38,10 @@
   measure is taken as a larger unit than the other one of its length, so `calendar_days` outranks
   `days`.
 - A rule that never wins is reported with the rule that beat it first.
-- A label that comes back isn't a fault if only a gap came between, or if it reads as older than the
-  label that it replaces. When labels are compared, a month or a year has its average length.
+- A label that comes back isn't a fault if only a gap came between. If it reads as older than the
+  label that it replaces, it's only reported if it has been shown since the last backward label, so
+  one slip gives one fault.
+- When labels are compared, a month or a year has its average length.
 - A bad timestamp stops the run. The output for the posts before it is still printed.
 - A number in a ladder has at most 12 digits. A wording can't hold a literal brace or a control
   character.

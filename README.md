@@ -94,9 +94,9 @@ Proved, for every ladder that has been read, and every zone, post and instant:
   rule or a gap for each. The gaps that it finds hold just the instants that have no label.
 - After any number of posts, a rule is recorded as unused just when it gave none of them a label, and
   as never matching just when it matched at no instant. A rule that's said to beat it really did.
-- Each backward label that a trace finds really runs backward. It finds every label that comes back,
-  apart from the two cases that NOTES.md excuses. If a new label reads as younger than an earlier one,
-  it finds a step back after the earlier one and no later than the new one.
+- Each backward label that a trace finds really runs backward. If a new label has the same words as
+  an earlier one, or reads as younger than it, the trace finds a backward label after the earlier one
+  and no later than the new one.
 
 The proofs take the zone's offsets as given, along with the date arithmetic of Stet's libraries. They
 are about calls that return, and only the search for an expiry is proved to end. They begin with the
@@ -110,7 +110,7 @@ Only tested:
   settings to the proved code. Whether a ladder's plural conditions are right for its language is up
   to its author.
 - Printing, and the exit code.
-- That one step back is reported only once, and which earlier label or winning rule a fault names
+- That one slip is reported only once, and which earlier label or winning rule a fault names
   when several would do.
 
 test/model.py compares labels, expiries and all that `trace --show labels` prints with a slow model in

@@ -3,7 +3,7 @@
 import ./clock { Instant }
 import ./ladder { Ladder, Rule }
 import ./post { Count, Post }
-import ./repeats { says, words_at }
+import ./repeats { is_by, is_turn, says, words_at }
 import ./timeline { Stretch, is_timeline, is_true_to, never_falls }
 
 part proofs/backward
@@ -24,7 +24,8 @@ pub type Kind = reads_younger | comes_back
 // `label` appears, although `earlier` was shown before it.
 pub data Reversal { kind: Kind, earlier: Label, label: Label }
 
-// Within a stretch a label only gets older, so only the first new label of each can run backward.
+// Within a stretch a label only gets older, so only the first new label of each can be a step back.
+// Any of its labels can repeat earlier words.
 pub fn find(ladder: Ladder, post: Post, stretches: [Stretch]) -> List<Reversal> {
   spec end = timeline.end_of(stretches, post)
   proved require is_timeline(stretches, ladder, post, end)
@@ -42,6 +43,7 @@ pub fn find(ladder: Ladder, post: Post, stretches: [Stretch]) -> List<Reversal> 
     invariant every found in reversals { found.label.at < done and is_real(ladder, post, found) }
     invariant has_every_step_back(reversals, ladder, post, done)
     invariant has_every_return(reversals, ladder, post, done)
+    invariant has_every_repeat(reversals, ladder, post, done)
     invariant is_latest(previous, ladder, post, done)
     invariant is_oldest(oldest, reversals, ladder, post, done)
 
@@ -54,6 +56,7 @@ pub fn find(ladder: Ladder, post: Post, stretches: [Stretch]) -> List<Reversal> 
       reversals.push(found)
     }
 
+    add_repeats(edit reversals, ladder, post, stretches[..index], stretch, previous)
     last = label_at(ladder, rule, post, stretch.until - 1)
     if last.is_at_least_as_old_as(oldest) { oldest = last }
     previous = last
@@ -100,6 +103,13 @@ fn reversal_in(
     }
   }
 
+  // It's the stretch's first change of words.
+  claim every before: Instant, at: Instant {
+    if stretch.has(at) and replaces(ladder, post, before, at) and result is some(found) {
+      found.label.at <= at
+    }
+  }
+
   proof timeline.hold_every_instant(past, post.at, stretch.from)
   proof only_gets_older(ladder, post, stretch)
   before = try previous
@@ -111,6 +121,96 @@ fn reversal_in(
   if label.at > stretch.from or before.is_younger_than(label) { return none }
   if not repeats.was_shown(ladder, post, past, label.text) { return none }
   Reversal { kind: :comes_back, earlier: before, label }
+}
+
+// Adds the stretch's labels that come back, whatever they read as. Only words since the last fault
+// count, so that the climb after a step back isn't reported again.
+fn add_repeats(
+  edit reversals: List<Reversal>,
+  ladder: Ladder,
+  post: Post,
+  past: [Stretch],
+  stretch: Stretch,
+  previous: Label?,
+) {
+  proved require is_timeline(past, ladder, post, stretch.from), is_turn(ladder, post, stretch)
+  proved require is_latest(previous, ladder, post, stretch.from)
+  proved require every found in reversals {
+    found.label.at < stretch.until and is_real(ladder, post, found)
+  }
+
+  proved require has_every_repeat(
+    reversals,
+    ladder,
+    post,
+    max(stretch.from, last_fault(reversals, post) + 1),
+  )
+  claim every found in old reversals { reversals.has(found) }
+  claim every found in reversals {
+    found.label.at < stretch.until and is_real(ladder, post, found)
+  }
+
+  claim has_every_repeat(reversals, ladder, post, stretch.until)
+
+  loop {
+    invariant every found in old reversals { reversals.has(found) }
+    invariant every found in reversals {
+      found.label.at < stretch.until and is_real(ladder, post, found)
+    }
+
+    invariant has_every_repeat(
+      reversals,
+      ladder,
+      post,
+      max(stretch.from, last_fault(reversals, post) + 1),
+    )
+
+    since = last_fault(reversals, post)
+    reversals.push(next_repeat(ladder, post, past, stretch, previous, since) else return)
+  }
+}
+
+fn last_fault(reversals: [Reversal], post: Post) -> Instant {
+  reversals.last()?.label.at else post.at
+}
+
+// Returns the stretch's first label that comes back from `since` or later.
+fn next_repeat(
+  ladder: Ladder,
+  post: Post,
+  past: [Stretch],
+  stretch: Stretch,
+  previous: Label?,
+  since: Instant,
+) -> Reversal? {
+  proved require is_timeline(past, ladder, post, stretch.from), is_turn(ladder, post, stretch)
+  proved require is_latest(previous, ladder, post, stretch.from), post.at <= since < stretch.until
+  claim if result is some(found) {
+    since < found.label.at and stretch.has(found.label.at) and is_real(ladder, post, found)
+  }
+
+  claim every earlier: Instant, at: Instant {
+    if since <= earlier and stretch.has(at) and is_repeat(ladder, post, earlier, at) {
+      result is some(found) and found.label.at <= at
+    }
+  }
+
+  rule = try stretch.winner
+  var first =
+    repeats.first_within(ladder, post, Stretch { ..stretch, from: max(stretch.from, since) })
+  if previous is some(before) and first_change(ladder, post, stretch, before) is some(change) {
+    changed = Stretch { ..stretch, from: change.at }
+    first = repeats.sooner(first, repeats.first_seen_before(ladder, post, past, since, changed))
+  }
+
+  at = try first
+  earlier = if at > stretch.from {
+    label_at(ladder, rule, post, at - 1)
+  } else {
+    previous else panic("a label came before")
+  }
+
+  Reversal { kind: :comes_back, earlier, label: label_at(ladder, rule, post, at) }
 }
 
 // Returns the stretch's first label whose words aren't those of `previous`. That comes after the

@@ -91,7 +91,7 @@ pub fn Rule.shown_count(self, post: Post, now: Instant) -> Count {
 pub fn Rule.label(self, post: Post, now: Instant) -> Text {
   claim result == @words(post, now)
 
-  @wording.render(@shown_count(post, now), post.viewer.to_local(clock.moment(post.at)))
+  @wording.render(@shown_count(post, now), post.local_time())
 }
 
 // The rule's wording, in the form that its count takes, with the post's date on the viewer's clock.

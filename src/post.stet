@@ -1,6 +1,6 @@
 // The ways to measure a post's age, and when each count next moves.
 import time { Date }
-import zone { Zone }
+import zone { LocalTime, Zone }
 import ./clock { Day, Deadline, Instant, end_of_time, micros_per_second }
 
 // From the smallest unit to the largest. A month or a year has its average length here.
@@ -40,6 +40,9 @@ pub type Threshold = Int where -max_count <= it <= max_count + 1
 
 // A post as one viewer sees it.
 pub data Post { at: Instant, viewer: read Zone, week_start: Weekday }
+
+// When the post was made, on the viewer's clock.
+pub fn Post.local_time(self) -> LocalTime { @viewer.to_local(clock.moment(@at)) }
 
 // Returns the post's age at `now`, rounded down. It's negative for a post from the future.
 pub fn Post.count(self, measure: Measure, now: Instant) -> Count {

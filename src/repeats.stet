@@ -1,6 +1,6 @@
 // Finds where a post's timeline shows the same words again.
 import ./clock { Instant }
-import ./ladder { Ladder }
+import ./ladder { Ladder, Rule }
 import ./post { Count, Measure, Post }
 import ./timeline { Stretch, is_timeline, is_true_to, never_falls }
 
@@ -21,47 +21,222 @@ pub fn was_shown(ladder: Ladder, post: Post, past: [Stretch], text: Str) -> Bool
 
   proof timeline.hold_every_instant(past, post.at, end)
   for stretch in past {
-    if shows(ladder, post, stretch, text) { return true }
+    if first_shown(ladder, post, stretch, text) is not none { return true }
   }
 
   false
 }
 
-// Whether the label is `text` at any instant of the stretch. A stretch can have billions of labels,
-// so this only looks at the counts that could give those words.
-fn shows(ladder: Ladder, post: Post, stretch: Stretch, text: Str) -> Bool {
-  proved require is_true_to(ladder, post, stretch), never_falls(ladder, post, stretch)
-  claim result == any at: Instant {
-    stretch.from <= at < stretch.until and says(ladder, post, at, text)
-  }
-
-  rule = ladder.rules[stretch.winner else return false]
-  prove every at: Instant {
-    if stretch.from <= at < stretch.until {
-      words_at(ladder, post, at) == some(rule.words(post, at))
+// Returns the stretch's first instant with words that `past` has at `since` or later.
+pub fn first_seen_before(
+  ladder: Ladder,
+  post: Post,
+  past: [Stretch],
+  since: Instant,
+  stretch: Stretch,
+) -> Instant? {
+  spec end = timeline.end_of(past, post)
+  proved require is_timeline(past, ladder, post, end), is_turn(ladder, post, stretch)
+  proved require post.at <= since
+  claim if result is some(at) {
+    stretch.has(at) and any earlier: Instant {
+      since <= earlier < end and is_same_label(ladder, post, earlier, at)
     }
   }
 
-  measure = rule.wording.measure else return rule.label(post, stretch.from) == text
+  claim every earlier: Instant, at: Instant {
+    if since <= earlier < end and stretch.has(at) and is_same_label(ladder, post, earlier, at) {
+      is_by(result, at)
+    }
+  }
+
+  proof timeline.hold_every_instant(past, post.at, end)
+  var first: Instant? = none
+  for earlier in past {
+    if earlier.until <= since or earlier.winner is none { continue }
+    recent = Stretch { ..earlier, from: max(earlier.from, since) }
+    first = sooner(first, first_shared(ladder, post, stretch, recent))
+  }
+
+  first
+}
+
+// Returns the first instant at which the stretch's label changes to words that it has already had.
+pub fn first_within(ladder: Ladder, post: Post, stretch: Stretch) -> Instant? {
+  proved require is_turn(ladder, post, stretch)
+  claim if result is some(at) {
+    stretch.has(at) and repeats_within(ladder, post, stretch, at)
+  }
+
+  claim every at: Instant {
+    if stretch.has(at) and repeats_within(ladder, post, stretch, at) { is_by(result, at) }
+  }
+
+  rule = ladder.rules[try stretch.winner]
+  var first: Instant? = none, now = stretch.from
+  while now < (first else stretch.until) and may_repeat(rule, post, now) {
+    invariant stretch.has(now)
+    invariant if first is some(at) {
+      stretch.has(at) and repeats_within(ladder, post, stretch, at)
+    }
+
+    invariant every earlier: Instant, at: Instant {
+      if stretch.from <= earlier < now
+          and stretch.has(at)
+          and earlier < at
+          and is_same_label(ladder, post, earlier, at)
+          and not is_same_label(ladder, post, at - 1, at) {
+        is_by(first, at) or is_same_label(ladder, post, now, at) and now < at
+      }
+    }
+
+    next = next_count(rule, post, stretch, now) else break
+    text = rule.label(post, now)
+    if rule.label(post, next) != text {
+      first = sooner(first, first_shown(ladder, post, Stretch { ..stretch, from: next }, text))
+    }
+
+    now = next
+  }
+
+  first
+}
+
+// Returns false only if each count that the rule shows from `now` on gives different words.
+fn may_repeat(rule: Rule, post: Post, now: Instant) -> Bool {
+  claim every one: Instant, other: Instant {
+    if rule.shown_count(post, now) <= rule.shown_count(post, one) < rule.shown_count(post, other)
+        and rule.words(post, one) == rule.words(post, other) {
+      result
+    }
+  }
+
+  rule.wording.may_repeat(rule.shown_count(post, now), post.local_time())
+}
+
+// Returns the first instant of `stretch` whose words `other` has too. It goes through the labels of
+// whichever has fewer.
+fn first_shared(ladder: Ladder, post: Post, stretch: Stretch, other: Stretch) -> Instant? {
+  proved require is_turn(ladder, post, stretch), is_turn(ladder, post, other)
+  claim if result is some(at) { stretch.has(at) and is_shared(ladder, post, other, at) }
+  claim every at: Instant {
+    if stretch.has(at) and is_shared(ladder, post, other, at) { is_by(result, at) }
+  }
+
+  rule = ladder.rules[try stretch.winner]
+  other_rule = ladder.rules[try other.winner]
+  prove every at: Instant {
+    if stretch.has(at) { words_at(ladder, post, at) == some(rule.words(post, at)) }
+  }
+
+  if not rule.wording.may_match(other_rule.wording, post.local_time()) { return none }
+
+  // A wording that was only interrupted has counted on, so it can only meet a lookalike form.
+  has_counted_on = rule.wording == other_rule.wording
+    and rule.shown_count(post, other.until - 1) < rule.shown_count(post, stretch.from)
+
+  if not has_counted_on and rise(rule, post, stretch) <= rise(other_rule, post, other) {
+    var now = stretch.from
+    while first_shown(ladder, post, other, rule.label(post, now)) is none {
+      invariant stretch.has(now) and every at: Instant {
+        if stretch.from <= at < now { not is_shared(ladder, post, other, at) }
+      }
+
+      prove not is_shared(ladder, post, other, now)
+      now = try next_count(rule, post, stretch, now)
+    }
+
+    return now
+  }
+
+  var first: Instant? = none, now = other.from
+  loop {
+    invariant other.has(now)
+    invariant if first is some(at) { stretch.has(at) and is_shared(ladder, post, other, at) }
+    invariant every done: Instant, at: Instant {
+      if other.from <= done < now and stretch.has(at) and is_same_label(ladder, post, done, at) {
+        is_by(first, at)
+      }
+    }
+
+    if has_counted_on and not may_repeat(rule, post, now) {
+      prove every earlier: Instant, at: Instant {
+        if now <= earlier < other.until and stretch.has(at) {
+          not is_same_label(ladder, post, earlier, at)
+        }
+      } by {
+        if now <= earlier < other.until and stretch.has(at) {
+          prove other_rule.shown_count(post, earlier)
+            <= other_rule.shown_count(post, other.until - 1)
+          prove rule.shown_count(post, now)
+            <= rule.shown_count(post, earlier)
+            < rule.shown_count(post, at)
+          prove rule.words(post, earlier) != rule.words(post, at)
+          prove rule.words(post, earlier) == other_rule.words(post, earlier)
+        }
+      }
+
+      return first
+    }
+
+    first = sooner(first, first_shown(ladder, post, stretch, other_rule.label(post, now)))
+    now = next_count(other_rule, post, other, now) else return first
+  }
+}
+
+// How far the count that the rule shows goes up during the stretch.
+fn rise(rule: Rule, post: Post, stretch: Stretch) -> Int {
+  rule.shown_count(post, stretch.until - 1) - rule.shown_count(post, stretch.from)
+}
+
+// Returns the stretch's next instant at which the count that the rule shows may move.
+fn next_count(rule: Rule, post: Post, stretch: Stretch, now: Instant) -> Instant? {
+  claim if result is some(next) { now < next < stretch.until }
+  claim every at: Instant {
+    if now <= at < (result else stretch.until) { rule.words(post, at) == rule.words(post, now) }
+  }
+
+  next = rule.same_count_until(post, now)
+  if next < stretch.until { next } else { none }
+}
+
+// Returns the stretch's first instant at which the label is `text`. A stretch can have billions of
+// labels, so this only looks at the counts that could give those words.
+fn first_shown(ladder: Ladder, post: Post, stretch: Stretch, text: Str) -> Instant? {
+  proved require is_turn(ladder, post, stretch)
+  claim if result is some(at) { stretch.has(at) and says(ladder, post, at, text) }
+  claim every at: Instant {
+    if stretch.has(at) and says(ladder, post, at, text) { is_by(result, at) }
+  }
+
+  rule = ladder.rules[try stretch.winner]
+  prove every at: Instant {
+    if stretch.has(at) { words_at(ladder, post, at) == some(rule.words(post, at)) }
+  }
+
+  measure = rule.wording.measure
+    else return if rule.label(post, stretch.from) == text { stretch.from } else { none }
   counts = rule.wording.possible_counts(text)
+  var first: Instant? = none
   for index, count in counts {
+    invariant if first is some(at) { stretch.has(at) and says(ladder, post, at, text) }
     invariant every at: Instant {
-      if stretch.from <= at < stretch.until and says(ladder, post, at, text) {
-        counts[index..].has(post.count(measure, at))
+      if stretch.has(at) and says(ladder, post, at, text) {
+        is_by(first, at) or counts[index..].has(post.count(measure, at))
       }
     }
 
     at = first_reaching(post, measure, count, stretch) else continue
     prove every later: Instant {
-      if stretch.from <= later < stretch.until and post.count(measure, later) == count {
+      if stretch.has(later) and post.count(measure, later) == count {
         rule.shown_count(post, at) == rule.shown_count(post, later)
       }
     }
 
-    if rule.label(post, at) == text { return true }
+    if rule.label(post, at) == text { first = sooner(first, at) }
   }
 
-  false
+  first
 }
 
 // Returns the stretch's first instant at which the measure is at least `count`.
@@ -82,4 +257,31 @@ fn first_reaching(post: Post, measure: Measure, count: Count, stretch: Stretch) 
   }
 
   now
+}
+
+pub fn sooner(one: Instant?, other: Instant?) -> Instant? {
+  if one is some(first) and other is some(second) { min(first, second) } else { one else other }
+}
+
+// Whether an instant was found, and is no later than `at`.
+pub spec fn is_by(found: Instant?, at: Instant) -> Bool { found is some(first) and first <= at }
+
+pub spec fn is_turn(ladder: Ladder, post: Post, stretch: Stretch) -> Bool {
+  is_true_to(ladder, post, stretch) and never_falls(ladder, post, stretch)
+}
+
+pub spec fn is_same_label(ladder: Ladder, post: Post, one: Instant, other: Instant) -> Bool {
+  words_at(ladder, post, one) is some(text) and says(ladder, post, other, text)
+}
+
+spec fn is_shared(ladder: Ladder, post: Post, other: Stretch, at: Instant) -> Bool {
+  any instant: Instant {
+    other.has(instant) and is_same_label(ladder, post, instant, at)
+  }
+}
+
+pub spec fn repeats_within(ladder: Ladder, post: Post, stretch: Stretch, at: Instant) -> Bool {
+  stretch.from < at and not is_same_label(ladder, post, at - 1, at) and any earlier: Instant {
+    stretch.from <= earlier < at and is_same_label(ladder, post, earlier, at)
+  }
 }

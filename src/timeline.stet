@@ -7,6 +7,8 @@ import ./post { Post }
 // winner.
 pub data Stretch { from: Instant, until: Deadline, winner: Size? } where from < until
 
+pub spec fn Stretch.has(self, at: Int) -> Bool { @from <= at < @until }
+
 // Divides the time from the post until `end` into stretches, each as long as it can be.
 pub fn stretches(ladder: Ladder, post: Post, end: Deadline) -> List<Stretch> {
   require post.at < end

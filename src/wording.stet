@@ -85,36 +85,48 @@ pub fn Wording.may_match(self, other: Wording, posted: LocalTime) -> Bool {
   other.outlines(posted).any(outline => outlines.has(outline))
 }
 
-// Returns false only if each count gives this post different words.
-pub fn Wording.may_repeat(self, posted: LocalTime) -> Bool {
-  claim every count: Count, other_count: Count {
-    if count != other_count and @words(count, posted) == @words(other_count, posted) { result }
+// Returns false only if each count from `least` up gives this post different words.
+pub fn Wording.may_repeat(self, least: Count, posted: LocalTime) -> Bool {
+  claim every count: Count, greater: Count {
+    if least <= count < greater and @words(count, posted) == @words(greater, posted) { result }
   } by {
     has_its_outline(self, count, posted)
-    has_its_outline(self, other_count, posted)
-    counts_differ(@pieces_for(count), count, other_count, posted)
-    if @measure is not none { one_form_never_repeats(self, count, other_count) }
+    has_its_outline(self, greater, posted)
+    counts_differ(@pieces_for(count), count, greater, posted)
+    if @measure is not none { one_form_never_repeats(self, count, greater) }
+    if least <= count < greater {
+      prove not @is_only_below(@form_index(count), least)
+      prove not @is_only_below(@form_index(greater), least)
+    }
   }
 
-  @measure is none or @has_lookalike_forms(@outlines(posted))
+  @measure is none or @has_lookalike_forms(least, @outlines(posted))
 }
 
 // Whether two forms have the same outline, unless they're written alike and show their count.
-fn Wording.has_lookalike_forms(self, outlines: [List<u8>]) -> Bool {
+fn Wording.has_lookalike_forms(self, least: Count, outlines: [List<u8>]) -> Bool {
   claim every one in 0..outlines.size, another in 0..outlines.size {
     if one != another and outlines[one] == outlines[another] and not result {
-      @form(one) == @form(another) and shows_count(@form(one))
+      @is_only_below(one, least)
+        or @is_only_below(another, least)
+        or (@form(one) == @form(another) and shows_count(@form(one)))
     }
   }
 
   for one in 0..outlines.size {
     for another in 0..one {
+      if @is_only_below(one, least) or @is_only_below(another, least) { continue }
       is_same_form = @form(one) == @form(another) and shows_count(@form(one))
       if outlines[one] == outlines[another] and not is_same_form { return true }
     }
   }
 
   false
+}
+
+// Whether the form at `index` stands for a single number, which is less than `least`.
+fn Wording.is_only_below(self, index: Size, least: Count) -> Bool {
+  @forms.get(index)?.condition.single_number() is some(number) and number < least
 }
 
 // The pieces of each plural form, and then those of `other`.

@@ -8,9 +8,9 @@ fn may_match(one: Str, other: Str) -> Bool {
   wording_of(["otherwise: {one}"]).may_match(wording_of(["otherwise: {other}"]), posted())
 }
 
-fn may_repeat(one: Str, other: Str) -> Bool {
+fn may_repeat(one: Str, other: Str, least: Count = 0) -> Bool {
   wording_of(["plural one: n = 1", "otherwise:", "one: {one}", "other: {other}"])
-    .may_repeat(posted())
+    .may_repeat(least, posted())
 }
 
 test "two wordings may only match if they differ in nothing but numbers" {
@@ -22,4 +22,6 @@ test "two wordings may only match if they differ in nothing but numbers" {
 test "a wording may only repeat itself if two of its forms look alike" {
   expect may_repeat(each("5h", `1{hours}h`), `{hours}h`)
   expect not may_repeat(each("an hour", `{hours} hour`, `{hours}h`), `{hours}h`)
+  expect may_repeat("5h", `{hours}h`, least: 1)
+  expect not may_repeat("5h", `{hours}h`, least: 2)
 }

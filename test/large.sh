@@ -27,3 +27,13 @@ code=0
 [ "$code" = 1 ]
 grep -q '^backward: at 9991-01-01T00:00:00+00:00, "123456789012s" (line 1002) comes back after ' out
 grep -q ': 1 fault$' out
+
+# No label comes back in these, and that takes no walk through their billions of labels.
+has_no_fault() {
+  printf 'plural one: n = 1\n%b\n' "$1" > ladder
+  timeout 60 "$PROGRAM" trace ladder -z UTC --years 9997 0001-01-01T00:00:00Z > out
+}
+
+has_no_fault 'when years < 5000: {seconds}s\notherwise: {seconds} seconds'
+has_no_fault 'when years < 5000: {seconds}s\notherwise: {seconds}s'
+has_no_fault 'when years = 5000: long ago\notherwise:\none: 1s\nother: {seconds}s'
