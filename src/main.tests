@@ -1,5 +1,6 @@
 // These tests run the real main on a simulated machine.
-import server/scenarios { CommandResult, run_command }
+import tasks
+import server/scenarios { CommandResult, becomes_true, run_command, start_command }
 import ./samples
 
 const short_ladder: Str = """
@@ -65,6 +66,17 @@ test "the viewer's clock is this machine's by default" with scenarios {
     posted = Clock.now() - 90m
     row = run_command("TZ=JST-9 label short {posted}").stdout
     expect row.contains("+09:00\t1h\t")
+  })
+}
+
+test "a post that arrives while the command runs isn't from the future" with scenarios {
+  with_tool(() => {
+    tool = start_command("label short -z UTC")
+    _ = tasks.sleep(2s)
+    tool.type_text("{Clock.now()}\n")
+    tool.close_input()
+    expect tool.wait_for_exit(1s) == 0
+    expect tool.stdout().split('\t').get(1) == "0h"
   })
 }
 
