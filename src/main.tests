@@ -80,6 +80,42 @@ test "a post that arrives while the command runs isn't from the future" with sce
   })
 }
 
+type Seconds = Int where 0 <= it <= 200_000
+data Arrival { wait: Seconds, age: Seconds }
+type Feed = List<Arrival> where it.size <= 5
+
+test "each row is true when it's printed, however slowly the posts arrive" (feed: Feed)
+    with scenarios {
+  with_tool(() => {
+    tool = start_command("label short -z UTC")
+    var rows = ""
+    for arrival in feed {
+      // Each arrives as a second begins, so that no midnight falls between then and its reading.
+      _ = tasks.sleep(Clock.now().round_up(1s) - Clock.now() + arrival.wait * 1s)
+      now = Clock.now()
+      posted = now - arrival.age * 1s
+      tool.type_text("{posted}\n")
+      rows += run_command("label short -z UTC --now {now} {posted}").stdout
+      expect becomes_true(1s, () => tool.stdout().size >= rows.size)
+      expect tool.stdout() == rows
+    }
+
+    tool.close_input()
+    expect tool.wait_for_exit(1s) == if rows.contains("(gap)") { 1 } else { 0 }
+  })
+}
+
+test "--now holds for every post, however late it arrives" with scenarios {
+  with_tool(() => {
+    tool = start_command("label short -z UTC --now 2026-01-01T02:00:00Z")
+    _ = tasks.sleep(2h)
+    tool.type_text("2026-01-01T00:00:00Z\n")
+    tool.close_input()
+    expect tool.wait_for_exit(1s) == 0
+    expect tool.stdout() == "2026-01-01T00:00:00+00:00\t2h\t2026-01-01T03:00:00+00:00\tline 1\n"
+  })
+}
+
 test "bad input is refused with exit code 2" with scenarios {
   with_tool(() => {
     expect run_command("label missing") == refusal(`"missing": no such file or folder`)
