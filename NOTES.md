@@ -21,6 +21,8 @@
 ## Other rules
 - Times are kept to the microsecond, in the years 1 to 9998 in UTC. An expiry of `never` means that
   the label doesn't change in those years.
+- Without `--now`, each post is labeled for the moment at which it's read. Give `--now` to label a
+  whole batch for one instant.
 - Times are printed on the viewer's clock, or in UTC where the zone's offset isn't in whole minutes.
 - `--zone` uses the zone database that's built into the program, so rebuild it when a country changes
   its clocks. The machine's own zone comes from TZ or the machine's files.

@@ -63,15 +63,22 @@ fn run(command: Command) -> Outcome {
 
 fn label_posts(ladder: Ladder, posted: [Text], options: LabelOptions) -> Outcome {
   viewer = find_zone(options.zone)
-  now = read_instant(options.now else "{Clock.now()}", "--now: ")
+  given_now = options.now.map(text => read_instant(text, "--now: "))
   var outcome = Outcome.clean
   io.with_stdout(print => for_each_post(posted, at => {
+    // Standard input may stay open for hours, so each post gets its own look at the clock.
+    now = given_now else present()
     post = ladder.post(at, viewer)
     if ladder.winner(post, now) is none { outcome = :faults_found }
     print(report.label_row(ladder, post, now))
   }))
 
   outcome
+}
+
+fn present() -> Instant {
+  Instant.of(Clock.now().micros())
+    else fail BadInput { message: "this machine's clock isn't in the years 1 to 9998" }
 }
 
 fn trace_posts(ladder: Ladder, posted: [Text], options: TraceOptions) -> Outcome {
