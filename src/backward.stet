@@ -110,7 +110,6 @@ fn reversal_in(
     }
   }
 
-  proof timeline.hold_every_instant(past, post.at, stretch.from)
   proof only_gets_older(ladder, post, stretch)
   before = try previous
   label = try first_change(ladder, post, stretch, before)
@@ -153,11 +152,6 @@ fn add_repeats(
   claim has_every_repeat(reversals, ladder, post, stretch.until)
 
   loop {
-    invariant every found in old reversals { reversals.has(found) }
-    invariant every found in reversals {
-      found.label.at < stretch.until and is_real(ladder, post, found)
-    }
-
     invariant has_every_repeat(
       reversals,
       ladder,

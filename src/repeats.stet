@@ -76,9 +76,6 @@ pub fn first_within(ladder: Ladder, post: Post, stretch: Stretch) -> Instant? {
   var first: Instant? = none, now = stretch.from
   while now < (first else stretch.until) and may_repeat(rule, post, now) {
     invariant stretch.has(now)
-    invariant if first is some(at) {
-      stretch.has(at) and repeats_within(ladder, post, stretch, at)
-    }
 
     invariant every earlier: Instant, at: Instant {
       if stretch.from <= earlier < now
@@ -138,10 +135,6 @@ fn first_shared(ladder: Ladder, post: Post, stretch: Stretch, other: Stretch) ->
   if not has_counted_on and rise(rule, post, stretch) <= rise(other_rule, post, other) {
     var now = stretch.from
     while first_shown(ladder, post, other, rule.label(post, now)) is none {
-      invariant stretch.has(now) and every at: Instant {
-        if stretch.from <= at < now { not is_shared(ladder, post, other, at) }
-      }
-
       prove not is_shared(ladder, post, other, now)
       now = try next_count(rule, post, stretch, now)
     }
@@ -219,7 +212,6 @@ fn first_shown(ladder: Ladder, post: Post, stretch: Stretch, text: Str) -> Insta
   counts = rule.wording.possible_counts(text)
   var first: Instant? = none
   for index, count in counts {
-    invariant if first is some(at) { stretch.has(at) and says(ladder, post, at, text) }
     invariant every at: Instant {
       if stretch.has(at) and says(ladder, post, at, text) {
         is_by(first, at) or counts[index..].has(post.count(measure, at))

@@ -93,11 +93,6 @@ pub fn Wording.may_repeat(self, least: Count, posted: LocalTime) -> Bool {
     has_its_outline(self, count, posted)
     has_its_outline(self, greater, posted)
     counts_differ(@pieces_for(count), count, greater, posted)
-    if @measure is not none { one_form_never_repeats(self, count, greater) }
-    if least <= count < greater {
-      prove not @is_only_below(@form_index(count), least)
-      prove not @is_only_below(@form_index(greater), least)
-    }
   }
 
   @measure is none or @has_lookalike_forms(least, @outlines(posted))

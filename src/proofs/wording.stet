@@ -33,11 +33,3 @@ proof fn counts_differ(pieces: [Piece], one: Count, other: Count, posted: LocalT
 
   if pieces.size > 0 { counts_differ(pieces[..pieces.size - 1], one, other, posted) }
 }
-
-// A form either shows its count, or stands for a single one.
-proof fn one_form_never_repeats(wording: Wording, one: Count, other: Count) {
-  require wording.measure is not none
-  claim if one != other and wording.form_index(one) == wording.form_index(other) {
-    shows_count(wording.form(wording.form_index(one)))
-  }
-}
