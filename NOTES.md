@@ -7,13 +7,23 @@
 - **Is a month complete on 28 February for a post of 31 January?** Here it isn't until 1 March.
 - **What should a post from the future say?** The ladder decides. Its counts are negative, so
   `seconds < 60` covers it, and a count that's shown keeps its minus sign.
+- **Should a negative count take its language's plural form?** Here it takes `other`, as in "-1 years
+  ago". CLDR goes by the absolute value, but then "an hour ago" would be shown for -1 too.
+- **Should a trace cover the time before the post?** Here it doesn't. So a rule for posts from the
+  future alone, such as `seconds < 0`, is always reported as unused, and its ladder never traces
+  clean. Nor is a gap before the post found.
+- **Should the rules above it narrow what a label reads as?** Here only its own tests do. So "6h"
+  after "yesterday" is a fault if that rule says `calendar_days = 1`, but not if it says
+  `calendar_days < 2` below a rule for today.
+- **May a form for several numbers leave out its count?** Here it's refused, so French, whose `one`
+  is `n = 0..1`, needs a rule of its own for "il y a une heure".
 
 ## What must always hold
 1. A label stays the same until its reported expiry.
 2. A label changes at its expiry, and not a moment later.
 3. Yesterday is the viewer's previous calendar date, even across a clock change.
 4. When several rules match, the first one listed wins.
-5. A count gets the plural form that its language gives it.
+5. A count of 0 or more gets the plural form that its language gives it.
 6. A trace misses no gap, however short, and never calls a rule unused if it gave a label.
 7. A trace reports a label as running backward only if it does, and misses no step back.
 8. A trace in which a label comes back after another always has a fault.
@@ -28,9 +38,8 @@
   its clocks. The machine's own zone comes from TZ or the machine's files.
 - A label doesn't expire when another rule takes over with the same words. Going into a gap or out of
   one is a change.
-- A negative count takes the plural form `other`. If two forms fit a count, the one set first wins.
-- A trace begins at the post, so a rule for posts from the future alone, such as `seconds < 0`, is
-  reported as unused. It ends just before the same time in UTC, `--years` later.
+- If two plural forms fit a count, the one set first wins.
+- A trace ends just before the same time in UTC, `--years` later.
 - A trace from 29 February ends on the 28th, in a year that has no 29th.
 - One step back is reported once: after "yesterday", "5h" is a fault, but "6h" isn't another. From
   then on, a label is only checked for reading younger against those since that step. The fault names

@@ -41,7 +41,11 @@ posts at once. A rule is unused if none of them used it.
 
 A label runs backward if it comes back after another replaced it, or if it reads as younger than an
 earlier one. "2 days ago" reads as two days and less than three, and a count of 0 as no time at all.
-Words with no count read as whatever their rule's tests in its largest unit allow.
+Words with no count read as whatever their rule's tests in its largest unit allow, so write
+"yesterday" as `calendar_days = 1`, and not as `calendar_days < 2`.
+
+Two wordings that differ only in their digits are compared a label at a time. That can take a minute
+for each post if both count seconds for a year.
 
 ## Writing a ladder
 
@@ -109,7 +113,7 @@ Only tested:
 - Reading ladders, plural conditions and times, and passing the command line's zone and the ladder's
   settings to the proved code. Whether a ladder's plural conditions are right for its language is up
   to its author.
-- Printing, and the exit code.
+- Reading the clock when there's no `--now`, printing, and the exit code.
 - That one slip is reported only once, and which earlier label or winning rule a fault names
   when several would do.
 
