@@ -3,8 +3,8 @@
 import ./clock { Instant }
 import ./ladder { Ladder, Rule }
 import ./post { Count, Post }
-import ./repeats { is_by, is_turn, says, words_at }
-import ./timeline { Stretch, is_timeline, is_true_to, never_falls }
+import ./repeats { says, words_at }
+import ./timeline { Stretch, is_timeline, is_true_to, is_turn, never_falls }
 
 part proofs/backward
 

@@ -2,7 +2,7 @@
 import ./clock { Instant }
 import ./ladder { Ladder, Rule }
 import ./post { Count, Measure, Post }
-import ./timeline { Stretch, is_timeline, is_true_to, never_falls }
+import ./timeline { Stretch, is_timeline, is_turn }
 
 // The words of the post's label at an instant, or none in a gap.
 pub spec fn words_at(ladder: Ladder, post: Post, at: Instant) -> [u8]? {
@@ -256,23 +256,21 @@ pub fn sooner(one: Instant?, other: Instant?) -> Instant? {
 }
 
 // Whether an instant was found, and is no later than `at`.
-pub spec fn is_by(found: Instant?, at: Instant) -> Bool { found is some(first) and first <= at }
+spec fn is_by(found: Instant?, at: Instant) -> Bool { found is some(first) and first <= at }
 
-pub spec fn is_turn(ladder: Ladder, post: Post, stretch: Stretch) -> Bool {
-  is_true_to(ladder, post, stretch) and never_falls(ladder, post, stretch)
-}
-
-pub spec fn is_same_label(ladder: Ladder, post: Post, one: Instant, other: Instant) -> Bool {
+spec fn is_same_label(ladder: Ladder, post: Post, one: Instant, other: Instant) -> Bool {
   words_at(ladder, post, one) is some(text) and says(ladder, post, other, text)
 }
 
+// Whether `other` has the label at `at` too.
 spec fn is_shared(ladder: Ladder, post: Post, other: Stretch, at: Instant) -> Bool {
   any instant: Instant {
     other.has(instant) and is_same_label(ladder, post, instant, at)
   }
 }
 
-pub spec fn repeats_within(ladder: Ladder, post: Post, stretch: Stretch, at: Instant) -> Bool {
+// Whether the label changes at `at` to words that the stretch has already had.
+spec fn repeats_within(ladder: Ladder, post: Post, stretch: Stretch, at: Instant) -> Bool {
   stretch.from < at and not is_same_label(ladder, post, at - 1, at) and any earlier: Instant {
     stretch.from <= earlier < at and is_same_label(ladder, post, earlier, at)
   }

@@ -47,6 +47,11 @@ pub spec fn is_timeline(found: [Stretch], ladder: Ladder, post: Post, end: Int) 
   }
 }
 
+// All that a search of one stretch relies on.
+pub spec fn is_turn(ladder: Ladder, post: Post, stretch: Stretch) -> Bool {
+  is_true_to(ladder, post, stretch) and never_falls(ladder, post, stretch)
+}
+
 pub spec fn end_of(found: [Stretch], post: Post) -> Int { found.last()?.until else post.at }
 
 pub spec fn covers(found: [Stretch], start: Int, end: Int) -> Bool {
