@@ -1,6 +1,6 @@
 // These tests run the real main on a simulated machine.
 import tasks
-import server/scenarios { CommandResult, becomes_true, run_command, start_command }
+import server/scenarios { CommandResult, becomes_true, run_command, start_command, write_file }
 import ./samples
 
 const short_ladder: Str = """
@@ -237,5 +237,76 @@ test "--show labels lists every change" with scenarios {
   with_tool(() => {
     expect run_command("trace short -z America/New_York --show labels 2026-11-01T04:30:00Z")
       == CommandResult { exit_code: 1, stdout: output }
+  })
+}
+
+// Traces a post that's made half an hour before midnight, for a year.
+fn trace_late_post(lines: [Text], options: Str = "") -> CommandResult {
+  write_file("a.ladder", lines.join("\n"))
+  run_command("trace a.ladder --zone UTC --years 1 {options} 2026-01-10T23:30:00Z")
+}
+
+test "trace finds hours after yesterday in a ladder of rising limits" with scenarios {
+  (today, yesterday) = each(("< 1", "< 2"), ("= 0", "<= 1"), ("< 1", "= 1"))
+  ladder: List<Text> = [
+    "when calendar_days {today}: today",
+    "when calendar_days {yesterday} and hours < 6: yesterday",
+    `otherwise: {hours}h`,
+  ]
+  output = """
+    Posted 2026-01-10T23:30:00+00:00, traced until 2027-01-10T23:30:00+00:00
+      2026-01-10T23:30:00+00:00  line 1    today
+      2026-01-11T00:00:00+00:00  line 2    yesterday
+      2026-01-11T05:30:00+00:00  line 3    6h ... 8759h
+    backward: at 2026-01-11T05:30:00+00:00, "6h" (line 3) comes after "yesterday" (line 2)
+
+    Traced 1 post for 1 year: 1 fault
+
+    """
+  with_tool(() => {
+    expect trace_late_post(ladder) == CommandResult { exit_code: 1, stdout: output }
+  })
+}
+
+test "a rule that also tests another measure doesn't narrow those below it" with scenarios {
+  ladder: List<Text> = [
+    "when calendar_days = 0 and minutes < 5: just now",
+    "when calendar_days < 2 and hours < 6: recently",
+    `otherwise: {hours}h`,
+  ]
+  output = """
+    Posted 2026-01-10T23:30:00+00:00, traced until 2027-01-10T23:30:00+00:00
+      2026-01-10T23:30:00+00:00  line 1    just now
+      2026-01-10T23:35:00+00:00  line 2    recently
+      2026-01-11T05:30:00+00:00  line 3    6h ... 8759h
+
+    Traced 1 post for 1 year: 0 faults
+
+    """
+  with_tool(() => {
+    expect trace_late_post(ladder) == CommandResult { stdout: output }
+  })
+}
+
+test "trace finds a step back to words whose upper limit is in a rule above" with scenarios {
+  ladder: List<Text> = [
+    "when hours < 1: just now",
+    "when hours < 12 and calendar_days = 1: yesterday",
+    `when hours >= 24: {days}d`,
+    "when hours >= 1: hours ago",
+  ]
+  output = """
+    Posted 2026-01-10T23:30:00+00:00, traced until 2027-01-10T23:30:00+00:00
+      2026-01-10T23:30:00+00:00  line 1    just now
+      2026-01-11T00:30:00+00:00  line 2    yesterday
+      2026-01-11T11:30:00+00:00  line 4    hours ago
+      2026-01-11T23:30:00+00:00  line 3    1d ... 364d
+    backward: at 2026-01-11T11:30:00+00:00, "hours ago" (line 4) comes after "yesterday" (line 2)
+
+    Traced 1 post for 1 year: 1 fault
+
+    """
+  with_tool(() => {
+    expect trace_late_post(ladder) == CommandResult { exit_code: 1, stdout: output }
   })
 }
