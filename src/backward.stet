@@ -2,7 +2,8 @@
 // by the true age: "2 days ago" reads as two or three days, even for a post that's 25 hours old.
 import ./clock { Instant }
 import ./ladder { Ladder, Rule }
-import ./post { Count, Post }
+import ./narrowing { is_left }
+import ./post { Measure, Post, Threshold }
 import ./repeats { says, words_at }
 import ./timeline { Stretch, is_timeline, is_true_to, is_turn, never_falls }
 
@@ -263,11 +264,11 @@ fn label_at(ladder: Ladder, rule: Size, post: Post, now: Instant) -> Label {
     at: now,
     text: ladder.rules[rule].label(post, now),
     rule,
-    ages: ages(ladder.rules[rule], post, now),
+    ages: ages(ladder.rules[rule], ladder.rules[..rule], post, now),
   }
 }
 
-fn ages(rule: Rule, post: Post, now: Instant) -> Ages {
+fn ages(rule: Rule, above: [Rule], post: Post, now: Instant) -> Ages {
   claim never panics
 
   // "2 days ago" reads as two days and less than three, and a count of 0 as no time at all.
@@ -278,10 +279,10 @@ fn ages(rule: Rule, post: Post, now: Instant) -> Ages {
       and result.below is some(below)
       and below == from + if count == 0 { 1 } else { measure.seconds_long }
   } else {
-    result == ages_by_tests(rule)
+    result == ages_by_tests(rule, above)
   }
 
-  measure = rule.wording.measure else return ages_by_tests(rule)
+  measure = rule.wording.measure else return ages_by_tests(rule, above)
   count = i128(post.count(measure, now))
 
   // "0 months ago" reads as no time at all, and not as anything up to a month.
@@ -293,16 +294,29 @@ spec fn Ages.has(self, seconds: Int) -> Bool {
   (@from is not some(from) or from <= seconds) and (@below is not some(below) or seconds < below)
 }
 
-// Words with no count, such as "yesterday", mean what the rule's tests in its largest unit say.
-fn ages_by_tests(rule: Rule) -> Ages {
+// Whether the ages run from the least count that's left to the rule to the greatest. If none is
+// left, they're those that its own tests allow.
+spec fn Ages.is_reading_of(self, measure: Measure, rule: Rule, above: [Rule]) -> Bool {
+  is_any_left = any count: Threshold { is_left(count, measure, rule, above) }
+  every count: Threshold {
+    @has(count * measure.seconds_long)
+      == if is_any_left {
+        (any low: Threshold { low <= count and is_left(low, measure, rule, above) })
+          and any high: Threshold { count <= high and is_left(high, measure, rule, above) }
+      } else {
+        rule.allows(measure, count)
+      }
+  }
+}
+
+// Words with no count, such as "yesterday", mean what the rule's tests in its largest unit say,
+// less what the rules above it take.
+fn ages_by_tests(rule: Rule, above: [Rule]) -> Ages {
   claim never panics
   claim if rule.tests.is_empty() { result == Ages {} }
   claim every largest in rule.tests {
     if every test in rule.tests { Int(test.measure) <= Int(largest.measure) } {
-      every count: Count {
-        result.has(count * largest.measure.seconds_long)
-          == every test in rule.tests { test.measure != largest.measure or test.allows(count) }
-      }
+      result.is_reading_of(largest.measure, rule, above)
     }
   }
 
@@ -324,7 +338,7 @@ fn ages_by_tests(rule: Rule) -> Ages {
 
 spec fn ages_at(ladder: Ladder, post: Post, at: Instant) -> Ages {
   winner = ladder.winner(post, at) else return Ages {}
-  ages(ladder.rules[winner], post, at)
+  ages(ladder.rules[winner], ladder.rules[..winner], post, at)
 }
 
 spec fn is_shown(ladder: Ladder, post: Post, label: Label) -> Bool {

@@ -33,6 +33,41 @@ test "words with no count are read by their rule's largest unit" {
   expect reversals([`when days < 9: {days}d`, "when years < 999999999999: ever"]) == []
 }
 
+type Hours = Int where 0 <= it <= 130
+type Width = Int where 1 <= it <= 3
+
+// A rule for the lowest or highest days that are still free. If it has a limit in hours too, those
+// days stay free.
+data Rung { is_highest: Bool, width: Width, hours_below: Hours? }
+type Rungs = List<Rung> where it.size <= 6
+
+test "the same labels run backward whether or not a rule spells out its range" (
+  rungs: Rungs,
+  interruption: Hours,
+) {
+  measure = each("days", "calendar_days")
+  var spelled_out: List<Text> = [
+    "when hours = {interruption}..{interruption + 12}: \{hours}h",
+    "when {measure} > 4: long ago",
+  ]
+  var open_ended = copy spelled_out, low = 0, high = 4
+  for index, rung in rungs {
+    if low > high { break }
+
+    first = if rung.is_highest { max(low, high - rung.width + 1) } else { low }
+    last = min(high, first + rung.width - 1)
+    limit = if rung.is_highest { ">= {first}" } else { "<= {last}" }
+    rest = "{rung.hours_below.map(hours => " and hours < {hours}") else ""}: rung {index}"
+    spelled_out.push("when {measure} = {first}..{last}{rest}")
+    open_ended.push("when {measure} {limit}{rest}")
+    if rung.hours_below is none {
+      if rung.is_highest { high = first - 1 } else { low = last + 1 }
+    }
+  }
+
+  expect reversals([open_ended.join("\n")]) == reversals([spelled_out.join("\n")])
+}
+
 test "a gap or a vague label doesn't hide a step back" {
   ladder: List<Str> = [
     "when calendar_days = 1 and hours < 3: yesterday",

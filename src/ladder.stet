@@ -27,7 +27,7 @@ pub fn Ladder.post(self, at: Instant, viewer: Zone) -> Post {
 pub fn Test.new(measure: Measure, comparison: Comparison) -> Test {
   // It allows just the counts that the comparison names.
   claim result.measure == measure
-  claim every count: Count {
+  claim every count: Threshold {
     result.allows(count) == match comparison {
       :less_than(number) => count < number
       :at_most(number) => count <= number
@@ -46,8 +46,13 @@ pub fn Test.new(measure: Measure, comparison: Comparison) -> Test {
   }
 }
 
-pub spec fn Test.allows(self, count: Count) -> Bool {
+pub spec fn Test.allows(self, count: Threshold) -> Bool {
   (@from else Int.min_value()) <= count < (@below else Int.max_value())
+}
+
+// Whether the count passes all of the rule's tests in that measure.
+pub spec fn Rule.allows(self, measure: Measure, count: Threshold) -> Bool {
+  every test in @tests { test.measure != measure or test.allows(count) }
 }
 
 fn Test.passes(self, post: Post, now: Instant) -> Bool {

@@ -150,13 +150,29 @@ def label_of(ladder, rule, post, age):
     return re.sub(r"{(.*?)}", lambda name: str(values[name[1]]), words)
 
 
-def reading_of(rule, age):
+def allows(tests, count):
+    return all(test.first <= count <= test.last for test in tests)
+
+
+def counts_left(tests, taken):
+    """Tries 0, every count at or beside a test's end, and one that's past them all."""
+    ends = [end for test in sum(taken, tests) for end in (test.first, test.last)]
+    tried = {0, INFINITY, *(end + step for end in ends for step in (-1, 0, 1))}
+    return [count for count in tried if count >= 0 and allows(tests, count)
+            and not any(allows(earlier, count) for earlier in taken)]
+
+
+def reading_of(ladder, rule, age):
     if rule.shown:
         count, length = age[rule.shown], LENGTHS[rule.shown]
         return Reading(count * length, (count + 1) * length) if count else Reading(0, 1)
 
     largest = max((test.measure for test in rule.tests), key=list(LENGTHS).index, default="seconds")
     tests = [test for test in rule.tests if test.measure == largest]
+    taken = [earlier.tests for earlier in ladder.rules
+             if earlier.line < rule.line and {test.measure for test in earlier.tests} == {largest}]
+    if tests and (left := counts_left(tests, taken)):
+        return Reading(min(left) * LENGTHS[largest], (max(left) + 1) * LENGTHS[largest])
     return Reading(max((test.first for test in tests), default=-INFINITY) * LENGTHS[largest],
                    min((test.last + 1 for test in tests), default=INFINITY) * LENGTHS[largest])
 
@@ -198,7 +214,7 @@ def follow(ladder, post):
                  if all(test.first <= age[test.measure] <= test.last for test in rule.tests)]
         if rules:
             label = label_of(ladder, rules[0], post, age)
-            looks.append(Look(now, rules, label, reading_of(rules[0], age)))
+            looks.append(Look(now, rules, label, reading_of(ladder, rules[0], age)))
         else:
             looks.append(Look(now, rules, "(gap)", None))
     return looks
@@ -258,6 +274,14 @@ def repetitive_rule(rng, language, line):
         is_single = re.fullmatch(r"n = \d", condition)
         forms[form] = rng.choice("023") if is_single else forms["other"]
     return Rule(line, tests, shown, forms)
+
+
+def overlapping_rule(rng, language, line):
+    """These rules share a few measures and small numbers, so they often narrow one another."""
+    measures = rng.choices(["hours", "days", "calendar_days"], [2, 1, 3], k=rng.choice([1, 1, 2]))
+    tests = [random_test(rng, measure) for measure in measures]
+    shown = rng.choice([None, None, None, "hours"])
+    return Rule(line, tests, shown, {"other": "{hours}h" if shown else rng.choice("abcdef")})
 
 
 def settings(language):
@@ -417,8 +441,8 @@ def check_clock_change(number):
             traces.append(from_post(post, looks))
         check_trace(ladder, traces)
 
-    for _ in range(100):
-        ladder, post = random_ladder(rng, week_start, repetitive_rule), rng.choice(posts)
+    for draw_rule in [repetitive_rule] * 100 + [overlapping_rule] * 40:
+        ladder, post = random_ladder(rng, week_start, draw_rule), rng.choice(posts)
         check_trace(ladder, [from_post(post, follow(ladder, post))])
 
 

@@ -56,20 +56,21 @@ proof fn ages_with_its_count(
   require ladder.winner(post, earlier) == winner, ladder.winner(post, later) == winner
 
   spec rule = ladder.rules[winner]
+  spec above = ladder.rules[..winner]
 
   require rule.shown_count(post, earlier) <= rule.shown_count(post, later)
 
   claim has_aged(ladder, post, earlier, later)
 
-  prove ages_at(ladder, post, earlier) == ages(rule, post, earlier)
-  prove ages_at(ladder, post, later) == ages(rule, post, later)
+  prove ages_at(ladder, post, earlier) == ages(rule, above, post, earlier)
+  prove ages_at(ladder, post, later) == ages(rule, above, post, later)
   if rule.wording.measure is some(measure) {
-    prove ages(rule, post, earlier).from is some(from)
+    prove ages(rule, above, post, earlier).from is some(from)
       and from == post.count(measure, earlier) * measure.seconds_long
   } else {
     if rule.tests.max_by(test => Int(test.measure)) is some(largest) {
       spec count = post.count(largest.measure, later)
-      prove ages_by_tests(rule).has(count * largest.measure.seconds_long)
+      prove ages_by_tests(rule, above).has(count * largest.measure.seconds_long)
     }
   }
 }
