@@ -1,9 +1,6 @@
 # Notes
 
 ## Open questions about the spec
-- **When does a label run backward?** The spec doesn't say. Here it's when a label reads as younger
-  than one that came before it, or comes back after another replaced it. The order of the rules
-  plays no part, since a ladder may put "yesterday" above "5 hours ago" on purpose.
 - **Is a month complete on 28 February for a post of 31 January?** Here it isn't until 1 March.
 - **What should a post from the future say?** The ladder decides. Its counts are negative, so
   `seconds < 60` covers it, and a count that's shown keeps its minus sign.
@@ -12,9 +9,6 @@
 - **Should a trace cover the time before the post?** Here it doesn't. So a rule for posts from the
   future alone, such as `seconds < 0`, is always reported as unused, and its ladder never traces
   clean. Nor is a gap before the post found.
-- **Should the rules above it narrow what a label reads as?** Here only its own tests do. So "6h"
-  after "yesterday" is a fault if that rule says `calendar_days = 1`, but not if it says
-  `calendar_days < 2` below a rule for today.
 - **May a form for several numbers leave out its count?** Here it's refused, so French, whose `one`
   is `n = 0..1`, needs a rule of its own for "il y a une heure".
 
@@ -27,6 +21,8 @@
 6. A trace misses no gap, however short, and never calls a rule unused if it gave a label.
 7. A trace reports a label as running backward only if it does, and misses no step back.
 8. A trace in which a label comes back after another always has a fault.
+9. A trace finds the same backward labels whether a rule spells out its range of counts, or leaves an
+   end of it to earlier rules that test only that measure.
 
 ## Other rules
 - Times are kept to the microsecond, in the years 1 to 9998 in UTC. An expiry of `never` means that
@@ -41,6 +37,9 @@
 - If two plural forms fit a count, the one set first wins.
 - A trace ends just before the same time in UTC, `--years` later.
 - A trace from 29 February ends on the 28th, in a year that has no 29th.
+- A label runs backward when it reads as younger than one that came before it, or comes back after
+  another replaced it. Going to a rule that's listed higher isn't a fault in itself, since a ladder may
+  put "yesterday" above "5 hours ago" on purpose.
 - One step back is reported once: after "yesterday", "5h" is a fault, but "6h" isn't another. From
   then on, a label is only checked for reading younger against those since that step. The fault names
   the one that reads as oldest, and the latest of those if there's a tie.

@@ -41,8 +41,15 @@ posts at once. A rule is unused if none of them used it.
 
 A label runs backward if it comes back after another replaced it, or if it reads as younger than an
 earlier one. "2 days ago" reads as two days and less than three, and a count of 0 as no time at all.
-Words with no count read as whatever their rule's tests in its largest unit allow, so write
-"yesterday" as `calendar_days = 1`, and not as `calendar_days < 2`.
+
+Words with no count go by their rule's tests in its largest measure. Take the counts from 0 up that
+those allow, and remove each that passes an earlier rule which tests that measure and no other. The
+words read as the span from the least count left to the greatest, which has no end if there's no
+greatest. So below `calendar_days < 1`, the rule `calendar_days < 2` reads as `calendar_days = 1`. If
+no count is left, the words read as all that those tests allow, and with no tests, as any age.
+
+No other earlier rule narrows anything. Below `hours < 24`, or `calendar_days = 0 and minutes < 5`,
+`calendar_days < 2` still reads as today or yesterday, so spell out the range if you mean less.
 
 Two wordings that differ only in their digits are compared a label at a time. That can take a minute
 for each post if both count seconds for a year.
@@ -101,6 +108,8 @@ Proved, for every ladder that has been read, and every zone, post and instant:
 - Each backward label that a trace finds really runs backward. If a new label has the same words as
   an earlier one, or reads as younger than it, the trace finds a backward label after the earlier one
   and no later than the new one.
+- Words with no count read as just the counts that are described above, whatever rules come before
+  theirs.
 
 The proofs take the zone's offsets as given, along with the date arithmetic of Stet's libraries. They
 are about calls that return, and only the search for an expiry is proved to end. They begin with the
@@ -116,9 +125,11 @@ Only tested:
 - Reading the clock when there's no `--now`, printing, and the exit code.
 - That one slip is reported only once, and which earlier label or winning rule a fault names
   when several would do.
+- That a whole trace finds the same backward labels whether a rule spells out its range, or leaves an
+  end of it to the rules above.
 
 test/model.py compares labels, expiries and all that `trace --show labels` prints with a slow model in
-Python, on 2,080 random ladders around eight awkward dates. It draws every measure, comparison and
+Python, on 2,720 random ladders around eight awkward dates. It draws every measure, comparison and
 placeholder, and posts with fractions of a second, and applies the definition of a backward label to
 every change of label. It also compares the plural forms of five languages with rules written out by
 hand. It needs python3 and the system's zone files. test/large.sh runs a million posts and the longest

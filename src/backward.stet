@@ -321,6 +321,12 @@ fn ages_by_tests(rule: Rule, above: [Rule]) -> Ages {
   }
 
   measure = rule.tests.max_by(test => Int(test.measure))?.measure else return Ages {}
+  if narrowing.counts_left(measure, rule, above) is some(left) {
+    from = i128(left.first) * measure.seconds_long
+    if left.last == narrowing.endless { return Ages { from } }
+    return Ages { from, below: i128(left.last + 1) * measure.seconds_long }
+  }
+
   tests = rule.tests.filter(test => test.measure == measure)
   Ages {
     from: tests

@@ -33,6 +33,35 @@ test "words with no count are read by their rule's largest unit" {
   expect reversals([`when days < 9: {days}d`, "when years < 999999999999: ever"]) == []
 }
 
+// The days that the last of these rules reads as, if it shows no count.
+fn reading(tests: [Str]) -> Text {
+  rules = ladder_file.parse(tests.map(test => "when {test}: words").join("\n")).rules
+  found = ages_by_tests(rules[rules.size - 1], rules[..rules.size - 1])
+  first = found.from.map(from => "{from / 86_400}") else ""
+  last = found.below.map(below => "{below / 86_400 - 1}") else ""
+  "{first}..{last}"
+}
+
+test "rules above narrow words with no count from either end, in any order" {
+  expect reading(["days < 7"]) == "0..6"
+  expect reading(["days = 2", "days = 1", "days = 0", "days < 7"]) == "3..6"
+  expect reading(["days = 4", "days > 6", "days > 4 and days < 9", "days > 0"]) == "1..3"
+  expect reading(["days < 2", "days > -5"]) == "2.."
+}
+
+test "a hole in the counts, or a rule in another measure, narrows nothing" {
+  expect reading(["days = 1..5", "days < 7"]) == "0..6"
+  expect reading(["days = 5..999999999999", "days >= 0"]) == "0.."
+  other =
+    each("calendar_days < 2", "hours < 48", "days < 2 and hours < 48", "days > 3 and days < 2")
+  expect reading([other, "days < 7"]) == "0..6"
+}
+
+test "a rule with no count left reads as its own tests say" {
+  expect reading(["days = -2..-1"]) == "-2..-1"
+  expect reading(["days >= 0", "days < 7"]) == "..6"
+}
+
 type Hours = Int where 0 <= it <= 130
 type Width = Int where 1 <= it <= 3
 
@@ -74,7 +103,9 @@ test "a gap or a vague label doesn't hide a step back" {
     `when hours >= 5: {hours}h`,
   ]
   expect reversals(ladder) == ["yesterday, 5h: reads_younger"]
-  expect reversals(ladder + ["when hours >= 1: a while ago"]) == ["yesterday, 5h: reads_younger"]
+  expect reversals(ladder + ["when minutes >= 60: a while ago"]) == ["yesterday, 5h: reads_younger"]
+  expect reversals(ladder + ["when hours >= 1: a while ago"])
+    == ["yesterday, a while ago: reads_younger"]
   expect reversals(ladder + ["when hours < 5: recently"]) == ["yesterday, recently: reads_younger"]
 }
 

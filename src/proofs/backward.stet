@@ -69,7 +69,9 @@ proof fn ages_with_its_count(
       and from == post.count(measure, earlier) * measure.seconds_long
   } else {
     if rule.tests.max_by(test => Int(test.measure)) is some(largest) {
-      spec count = post.count(largest.measure, later)
+      // The words read as some age, and so not as younger than themselves.
+      spec left = narrowing.counts_left(largest.measure, rule, above)
+      spec count = left?.first else post.count(largest.measure, later)
       prove ages_by_tests(rule, above).has(count * largest.measure.seconds_long)
     }
   }
