@@ -310,3 +310,70 @@ test "trace finds a step back to words whose upper limit is in a rule above" wit
     expect trace_late_post(ladder) == CommandResult { exit_code: 1, stdout: output }
   })
 }
+
+test "a rule for future posts is untested, and isn't a fault" with scenarios {
+  ladder: List<Text> = [
+    "when seconds < 0: scheduled",
+    "when hours < 1: just now",
+    `otherwise: {hours}h`,
+  ]
+  timeline = """
+    Posted 2026-01-10T23:30:00+00:00, traced until 2027-01-10T23:30:00+00:00
+      2026-01-10T23:30:00+00:00  line 2    just now
+      2026-01-11T00:30:00+00:00  line 3    1h ... 8759h
+
+    """
+  ending = """
+    untested: line 1 is only for posts from the future
+    Traced 1 post for 1 year: 0 faults
+
+    """
+  with_tool(() => {
+    expect trace_late_post(ladder) == CommandResult { stdout: "{timeline}\n{ending}" }
+    expect trace_late_post(ladder, "--show faults") == CommandResult { stdout: ending }
+
+    every_label = trace_late_post(ladder, "--show labels")
+    expect every_label.exit_code == 0
+    expect every_label.stdout.ends_with(" 8759h\n\n{ending}")
+  })
+}
+
+test "other rules that gave no label are still unused, in the ladder's order" with scenarios {
+  ladder: List<Text> = [
+    "when years > 5: long ago",
+    "when seconds <= -1 and calendar_days = 0: later today",
+    "when calendar_days = -1: tomorrow",
+    "when hours < 1: just now",
+    "when minutes = -5..0: about now",
+    `otherwise: {hours}h`,
+  ]
+  output = """
+    unused: line 1 never matches during the trace
+    untested: line 2 is only for posts from the future
+    untested: line 3 is only for posts from the future
+    unused: line 5 matches, but never wins; line 4 comes first
+    Traced 1 post for 1 year: 2 faults
+
+    """
+  with_tool(() => {
+    expect trace_late_post(ladder, "--show faults")
+      == CommandResult { exit_code: 1, stdout: output }
+  })
+}
+
+test "a rule for future posts is like any other once it matches" with scenarios {
+  // Half a minute after this post, Newfoundland went back to the day before.
+  command = "trace a.ladder -z America/St_Johns --show faults 2010-11-07T00:00:30-02:30"
+  hidden = """
+    unused: line 2 matches, but never wins; line 1 comes first
+    Traced 1 post for 5 years: 1 fault
+
+    """
+  with_tool(() => {
+    write_file("a.ladder", "otherwise: posted\nwhen calendar_days < 0: posted")
+    expect run_command(command) == CommandResult { exit_code: 1, stdout: hidden }
+
+    write_file("a.ladder", "when calendar_days < 0: posted\notherwise: posted")
+    expect run_command(command) == CommandResult { stdout: "Traced 1 post for 5 years: 0 faults\n" }
+  })
+}
