@@ -55,6 +55,13 @@ pub spec fn Rule.allows(self, measure: Measure, count: Threshold) -> Bool {
   every test in @tests { test.measure != measure or test.allows(count) }
 }
 
+// Whether one of its tests passes only for negative counts.
+pub spec fn Rule.needs_a_negative_count(self) -> Bool {
+  any test in @tests {
+    every count: Threshold { count < 0 or not test.allows(count) }
+  }
+}
+
 fn Test.passes(self, post: Post, now: Instant) -> Bool {
   claim result == @allows(post.count(@measure, now))
 

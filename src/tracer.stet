@@ -49,6 +49,14 @@ spec fn is_true_of(usage: Usage, ladder: Ladder, index: Int, traces: [Trace]) ->
   }
 }
 
+// A rule that gave no label is a fault, unless it's for future posts and no trace reached it.
+spec fn is_unused(ladder: Ladder, index: Int, traces: [Trace]) -> Bool {
+  rule = ladder.rules.get(index) else return false
+  has_won = any trace in traces { wins(ladder, index, trace.post, trace.end) }
+  was_reached = any trace in traces { ever_matches(rule, trace.post, trace.end) }
+  not has_won and (was_reached or not rule.needs_a_negative_count())
+}
+
 spec fn has_gap(ladder: Ladder, trace: Trace) -> Bool {
   any at: Instant {
     trace.post.at <= at < trace.end and ladder.winner(trace.post, at) is none
@@ -128,7 +136,9 @@ pub fn Tracer.follow<E>(edit self, post: Post, end: Instant, print: fn([u8]) fai
 // Reports the rules that none of the posts used.
 pub fn Tracer.finish<E>(edit self, years: Int, print: fn([u8]) fails E) fails E {
   claim if succeeds {
-    @fault_count == old @fault_count + @usages.count(usage => usage is not :used)
+    @fault_count
+      == old @fault_count
+        + range_list(0, @ladder.rules.size).count(index => is_unused(@ladder, index, @traces))
   }
 
   for index, usage in @usages {

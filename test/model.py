@@ -372,7 +372,9 @@ def backward(post, looks):
 def unused(ladder, looks):
     for rule in ladder.rules:
         matched = [look for look in looks if rule in look.rules]
-        if not matched:
+        if not matched and any(test.last < 0 for test in rule.tests):
+            yield f"untested: line {rule.line} is only for posts from the future"
+        elif not matched:
             yield f"unused: line {rule.line} never matches during the trace"
         elif all(look.rules[0] != rule for look in matched):
             winner = rule_name(matched[0])
