@@ -6,9 +6,6 @@
   `seconds < 60` covers it, and a count that's shown keeps its minus sign.
 - **Should a negative count take its language's plural form?** Here it takes `other`, as in "-1 years
   ago". CLDR goes by the absolute value, but then "an hour ago" would be shown for -1 too.
-- **Should a trace cover the time before the post?** Here it doesn't. So a rule for posts from the
-  future alone, such as `seconds < 0`, is always reported as unused, and its ladder never traces
-  clean. Nor is a gap before the post found.
 - **May a form for several numbers leave out its count?** Here it's refused, so French, whose `one`
   is `n = 0..1`, needs a rule of its own for "il y a une heure".
 
@@ -23,6 +20,8 @@
 8. A trace in which a label comes back after another always has a fault.
 9. A trace finds the same backward labels whether a rule spells out its range of counts, or leaves an
    end of it to earlier rules that test only that measure.
+10. A rule for future posts is never a fault just because the trace didn't reach it, and every other
+    rule that gave no label is.
 
 ## Other rules
 - Times are kept to the microsecond, in the years 1 to 9998 in UTC. An expiry of `never` means that
@@ -35,6 +34,7 @@
 - A label doesn't expire when another rule takes over with the same words. Going into a gap or out of
   one is a change.
 - If two plural forms fit a count, the one set first wins.
+- A trace begins at the post, and doesn't look for gaps before it.
 - A trace ends just before the same time in UTC, `--years` later.
 - A trace from 29 February ends on the 28th, in a year that has no 29th.
 - A label runs backward when it reads as younger than one that came before it, or comes back after

@@ -39,6 +39,16 @@ well, 1 if a gap or another fault was found, and 2 for bad input.
 `--show faults` only the faults. Faults often depend on the hour or the date of a post, so trace many
 posts at once. A rule is unused if none of them used it.
 
+A rule is for future posts if one of its tests passes only for negative counts, as `seconds < 0` does.
+If it never matches, it's listed as `untested`, which isn't a fault. If it does match, as it can where
+clocks go back over midnight, it's treated like any other.
+
+A trace begins at the post, and doesn't look for gaps before it. To try a future post, label it with
+an earlier `--now`:
+
+    $ tmp/ago label ladders/en.ladder --zone UTC --now 2026-01-10T12:00:00Z 2026-01-11T12:00:00Z
+    2026-01-11T12:00:00+00:00	just now	2026-01-11T12:01:00+00:00	line 7
+
 A label runs backward if it comes back after another replaced it, or if it reads as younger than an
 earlier one. "2 days ago" reads as two days and less than three, and a count of 0 as no time at all.
 
@@ -105,6 +115,7 @@ Proved, for every ladder that has been read, and every zone, post and instant:
   rule or a gap for each. The gaps that it finds hold just the instants that have no label.
 - After any number of posts, a rule is recorded as unused just when it gave none of them a label, and
   as never matching just when it matched at no instant. A rule that's said to beat it really did.
+- Each rule that gave no label counts as one fault, except a rule for future posts that never matched.
 - Each backward label that a trace finds really runs backward. If a new label has the same words as
   an earlier one, or reads as younger than it, the trace finds a backward label after the earlier one
   and no later than the new one.

@@ -62,6 +62,20 @@ pub spec fn Rule.needs_a_negative_count(self) -> Bool {
   }
 }
 
+pub fn Rule.is_for_future_posts(self) -> Bool {
+  claim result == @needs_a_negative_count()
+
+  @tests.any(test => test.is_only_negative())
+}
+
+fn Test.is_only_negative(self) -> Bool {
+  claim result == every count: Threshold { count < 0 or not @allows(count) }
+
+  least = max(@from else 0, 0)
+  prove @allows(least) or @below is some(limit) and limit <= least
+  @below is some(below) and below <= least
+}
+
 fn Test.passes(self, post: Post, now: Instant) -> Bool {
   claim result == @allows(post.count(@measure, now))
 

@@ -70,7 +70,9 @@ pub fn unused(ladder: Ladder, index: Size, usage: Usage) -> Text? {
 
   rule = rule_name(ladder, index)
   match usage {
-    :never_matched => "unused: {rule} never matches during the trace"
+    :never_matched if usage.is_fault(ladder.rules[index]) =>
+      "unused: {rule} never matches during the trace"
+    :never_matched => "untested: {rule} is only for posts from the future"
     :hidden(winner) =>
       "unused: {rule} matches, but never wins; {rule_name(ladder, winner)} comes first"
     :used => none

@@ -142,9 +142,9 @@ pub fn Tracer.finish<E>(edit self, years: Int, print: fn([u8]) fails E) fails E 
   }
 
   for index, usage in @usages {
-    fault = report.unused(@ladder, index, usage) else continue
-    print("{fault}\n")
-    @fault_count += 1
+    line = report.unused(@ladder, index, usage) else continue
+    print("{line}\n")
+    if usage.is_fault(@ladder.rules[index]) { @fault_count += 1 }
   }
 
   print(report.summary(@fault_count, @post_count, years))

@@ -10,6 +10,15 @@ pub type Usage =
   | hidden(winner: Size)
   | used
 
+// A trace begins at the post, so it can't be expected to reach a rule for future posts.
+pub fn Usage.is_fault(self, rule: Rule) -> Bool {
+  match self {
+    :never_matched => not rule.is_for_future_posts()
+    :hidden(_) => true
+    :used => false
+  }
+}
+
 // Whether the rule at `index` gives the post its label at some instant before `end`.
 pub spec fn wins(ladder: Ladder, index: Int, post: Post, end: Int) -> Bool {
   any at: Instant { post.at <= at < end and ladder.winner(post, at) == index }
