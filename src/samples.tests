@@ -25,6 +25,18 @@ test "the English ladder shows the post's date on the viewer's clock" {
   expect label_after(english, 24h * 400) == "Mar 7, 2026"
 }
 
+test "a post of 31 January is a month old in English until 31 March" {
+  ladder = ladder_file.parse(english)
+  viewer = zone_named("UTC")
+  post = ladder.post(instant("2026-01-31T23:00:00Z"), viewer)
+  march = instant("2026-03-01T00:00:00Z")
+  expiry = instant("2026-03-31T00:00:00Z")
+  expect ladder.label(post, march - 1) == "4 weeks ago"
+  expect ladder.label(post, march) == "a month ago"
+  expect ladder.expiry(post, march) == expiry
+  expect ladder.label(post, expiry) == "2 months ago"
+}
+
 test "the Russian ladder has three plural forms" {
   expect label_after(russian, 11m) == "11 минут назад"
   expect label_after(russian, 12m) == "12 минут назад"
