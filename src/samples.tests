@@ -1,6 +1,8 @@
 // The ladders that come with the program.
+import ./clock { Instant }
 import ./helpers { instant, zone_named }
 import ./ladder_file
+import ./post { Post }
 
 pub const english: Str = embed "../ladders/en.ladder"
 pub const flawed: Str = embed "../ladders/flawed.ladder"
@@ -44,4 +46,35 @@ test "the Russian ladder has three plural forms" {
   expect label_after(russian, 22m) == "22 минуты назад"
   expect label_after(russian, 25m) == "25 минут назад"
   expect label_after(russian, 10h) == "вчера в 23:05"
+}
+
+// The ages that a reader would accept, in the unit that a word names.
+fn true_ages(unit: Str, post: Post, now: Instant) -> List<Int> {
+  match unit {
+    "minute" | "minutes" | "минуту" | "минуты" | "минут" => [post.count(:minutes, now)]
+    "hour" | "hours" | "час" | "часа" | "часов" => [post.count(:hours, now)]
+    "день" | "дня" | "дней" => [post.count(:calendar_days, now)]
+    "week" | "weeks" => [post.count(:weeks, now), post.count(:calendar_days, now) / 7]
+    "month" | "months" | "месяц" | "месяца" | "месяцев" => [post.count(:months, now)]
+    "год" | "года" | "лет" => [post.count(:years, now)]
+    else => panic("not a unit")
+  }
+}
+
+type HourOfFourYears = Int where 0 <= it < 1461 * 24
+
+test "whenever a sample says how long ago a post was, that's its age" (hour: HourOfFourYears) {
+  ladder = ladder_file.parse(each(english, russian))
+  viewer = zone_named("America/New_York")
+  post = ladder.post(instant("2026-01-01T00:00:00Z") + hour * 1h.micros(), viewer)
+  var now = post.at
+  while post.count(:years, now) < 6 {
+    label = ladder.label(post, now) else panic("the samples have no gaps")
+    if label.words().list() is [number, unit, "ago" | "назад"] {
+      count = if number is "a" | "an" { 1 } else { number.to_int() else panic("not a count") }
+      expect true_ages(unit, post, now).has(count)
+    }
+
+    now = ladder.expiry(post, now) else break
+  }
 }
