@@ -52,6 +52,7 @@
   label that it replaces, it's only reported if it has been shown since the last backward label, so
   one slip gives one fault.
 - When labels are compared, a month or a year has its average length.
+- The English sample counts whole months in "2 months ago", and says "a month ago" for one.
 - A bad timestamp stops the run. The output for the posts before it is still printed.
 - A number in a ladder has at most 12 digits. A wording can't hold a literal brace or a control
   character.

@@ -138,6 +138,8 @@ Only tested:
   when several would do.
 - That a whole trace finds the same backward labels whether a rule spells out its range, or leaves an
   end of it to the rules above.
+- That the English and Russian samples give a post's true age, and trace clean for a post at every hour
+  of a year, in UTC and New York.
 
 test/model.py compares labels, expiries and all that `trace --show labels` prints with a slow model in
 Python, on 2,720 random ladders around eight awkward dates. It draws every measure, comparison and

@@ -16,5 +16,7 @@ when calendar_days < 7: on {posted.weekday}
 when weeks < 2: a week ago
 when months < 1: {weeks} weeks ago
 when calendar_months = 1: last month
-when calendar_months < 12: {calendar_months} months ago
+when calendar_months < 12:
+  one: a month ago
+  other: {months} months ago
 otherwise: {posted.month} {posted.day}, {posted.year}
