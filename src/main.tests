@@ -69,6 +69,27 @@ test "the viewer's clock is this machine's by default" with scenarios {
   })
 }
 
+test "a viewer who is 24 hours from UTC gets times in UTC, and labels by their own calendar"
+    with scenarios {
+  (viewer, day) = each(("XXX-24", 11), ("XXX24", 9))
+  posted = "2026-01-10T11:00:00Z"
+  trace_output = """
+    Posted 2026-01-10T11:00:00Z, traced until 2031-01-10T11:00:00Z
+      2026-01-10T11:00:00Z       line 1    day {day}
+      2026-01-11T00:00:00Z       line 2    earlier
+
+    Traced 1 post for 5 years: 0 faults
+
+    """
+  with_tool(() => {
+    write_file("a.ladder", "when calendar_days = 0: day \{posted.day}\notherwise: earlier")
+    expect run_command("TZ={viewer} label a.ladder --now {posted} {posted}")
+      == CommandResult { stdout: "{posted}\tday {day}\t2026-01-11T00:00:00Z\tline 1\n" }
+    expect run_command("TZ={viewer} trace a.ladder {posted}")
+      == CommandResult { stdout: trace_output }
+  })
+}
+
 test "a post that arrives while the command runs isn't from the future" with scenarios {
   with_tool(() => {
     tool = start_command("label short -z UTC")
