@@ -24,6 +24,19 @@ test "what's written reads back as the same instant" (at: Instant) {
   expect parse(format(viewer, at)) == at
 }
 
+test "an instant reads back at any offset, and is only in UTC where it has to be" (at: Instant) {
+  for hours in -169..=169 {
+    for nudge in [-60, -1, 0, 1, 60] {
+      viewer = Zone.from_changes(zone.Offset { seconds: hours * 3600 + nudge, name: "XXX" }, [])
+      written = format(viewer, at)
+      expect parse(written) == at
+
+      local = viewer.format("%FT%T%.f%:z", moment(at))
+      expect if parse(local) == at { written == local } else { written.ends_with("Z") }
+    }
+  }
+}
+
 test "a trace from 29 February ends on the 28th if that year has no 29th" {
   leap_day = instant("2024-02-29T12:00:00.5Z")
   expect years_after(leap_day, 1) == instant("2025-02-28T12:00:00.5Z")
