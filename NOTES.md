@@ -28,7 +28,8 @@
   the label doesn't change in those years.
 - Without `--now`, each post is labeled for the moment at which it's read. Give `--now` to label a
   whole batch for one instant.
-- Times are printed on the viewer's clock, or in UTC where the zone's offset isn't in whole minutes.
+- Times are printed on the viewer's clock, or in UTC where the zone's offset isn't in whole minutes, or
+  is 24 hours or more either way. Labels follow the viewer's calendar even then.
 - `--zone` uses the zone database that's built into the program, so rebuild it when a country changes
   its clocks. The machine's own zone comes from TZ or the machine's files.
 - A label doesn't expire when another rule takes over with the same words. Going into a gap or out of

@@ -27,12 +27,11 @@ pub type Years = Int where 1 <= it <= 9997
 // Reads an RFC 3339 timestamp.
 pub fn parse(text: [u8]) -> Instant? { Instant.of((try time.parse(text)).micros()) }
 
-// Writes an RFC 3339 timestamp on the viewer's clock. That format can't hold an offset with
-// seconds, as zones had before standard time, so those instants are written in UTC to keep them
-// exact.
+// Writes an RFC 3339 timestamp on the viewer's clock, or in UTC if that format can't hold the
+// offset. Zones had offsets with seconds before standard time, and TZ can set one of a day or more.
 pub fn format(viewer: Zone, at: Instant) -> Text {
-  has_whole_minutes = viewer.offset_at(moment(at)).seconds % 60 == 0
-  if has_whole_minutes {
+  offset = viewer.offset_at(moment(at)).seconds
+  if offset % 60 == 0 and offset.abs() < 24h.seconds() {
     viewer.format("%FT%T%.f%:z", moment(at))
   } else {
     zone.format("%FT%T%.fZ", moment(at))
