@@ -17,7 +17,8 @@ between them. Where no rule matches, the label is `(gap)`.
 
 Both commands take RFC 3339 times with an offset, and read them from standard input, one on each
 line, if none are given. The zone and `--now` default to this machine's. The exit code is 0 if all is
-well, 1 if a gap or another fault was found, and 2 for bad input.
+well, 1 if a gap or another fault was found, and 2 for bad input or a failed write. A closed pipe, as
+with `| head`, ends the command quietly with 141.
 
 ## Tracing a ladder
 

@@ -10,3 +10,11 @@ code=0
 "$PROGRAM" label ladder 2001-01-01T00:00:00Z > out || code=$?
 [ "$code" = 1 ]
 grep -q '	(gap)	never	no rule$' out
+
+# A failed write exits with 2, whatever faults were found.
+for command in label trace; do
+  code=0
+  "$PROGRAM" $command ladder 2001-01-01T00:00:00Z > /dev/full 2> error || code=$?
+  [ "$code" = 2 ]
+  grep -q '^ago: ' error
+done
