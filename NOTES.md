@@ -1,13 +1,11 @@
 # Notes
 
 ## Open questions about the spec
-- **Is a month complete on 28 February for a post of 31 January?** Here it isn't until 1 March.
-- **What should a post from the future say?** The ladder decides. Its counts are negative, so
-  `seconds < 60` covers it, and a count that's shown keeps its minus sign.
-- **Should a negative count take its language's plural form?** Here it takes `other`, as in "-1 years
-  ago". CLDR goes by the absolute value, but then "an hour ago" would be shown for -1 too.
-- **May a form for several numbers leave out its count?** Here it's refused, so French, whose `one`
-  is `n = 0..1`, needs a rule of its own for "il y a une heure".
+- **Should rule 9 cover `otherwise`, and a rule that has no count left from 0 up?** Here those two
+  aren't narrowed, as the owner asked, so spelling out their range can change what a trace finds. If
+  the rules above leave only hours 1 to 23, "hours ago" after "yesterday" is a fault under
+  `hours = 1..23`, but not under `otherwise`. The second kind only wins in a trace where clocks go
+  back over midnight.
 
 ## What must always hold
 1. A label stays the same until its reported expiry.
@@ -19,7 +17,7 @@
 7. A trace reports a label as running backward only if it does, and misses no step back.
 8. A trace in which a label comes back after another always has a fault.
 9. A trace finds the same backward labels whether a rule spells out its range of counts, or leaves an
-   end of it to earlier rules that test only that measure.
+   end of it to earlier rules that test only that measure. The question above has the two exceptions.
 10. A rule for future posts is never a fault just because the trace didn't reach it, and every other
     rule that gave no label is.
 
@@ -34,6 +32,11 @@
   its clocks. The machine's own zone comes from TZ or the machine's files.
 - A label doesn't expire when another rule takes over with the same words. Going into a gap or out of
   one is a change.
+- A month from 31 January is complete on 1 March.
+- The ladder decides what a post from the future says. Its counts are negative, so `seconds < 60`
+  covers it. A negative count keeps its sign and takes `other`, as in "-1 years ago".
+- A form for several numbers must show its count. So French, whose `one` is `n = 0..1`, needs a rule
+  of its own for "il y a une heure".
 - If two plural forms fit a count, the one set first wins.
 - A trace begins at the post, and doesn't look for gaps before it.
 - A trace ends just before the same time in UTC, `--years` later.
