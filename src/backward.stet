@@ -294,6 +294,10 @@ spec fn Ages.has(self, seconds: Int) -> Bool {
   (@from is not some(from) or from <= seconds) and (@below is not some(below) or seconds < below)
 }
 
+spec fn Ages.is_in_whole(self, measure: Measure) -> Bool {
+  (@from else 0) % measure.seconds_long == 0 and (@below else 0) % measure.seconds_long == 0
+}
+
 // Whether the ages run from the least count that's left to the rule to the greatest. If none is
 // left, they're those that its own tests allow.
 spec fn Ages.is_reading_of(self, measure: Measure, rule: Rule, above: [Rule]) -> Bool {
@@ -316,7 +320,7 @@ fn ages_by_tests(rule: Rule, above: [Rule]) -> Ages {
   claim if rule.tests.is_empty() { result == Ages {} }
   claim every largest in rule.tests {
     if every test in rule.tests { Int(test.measure) <= Int(largest.measure) } {
-      result.is_reading_of(largest.measure, rule, above)
+      result.is_reading_of(largest.measure, rule, above) and result.is_in_whole(largest.measure)
     }
   }
 
