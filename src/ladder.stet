@@ -72,7 +72,6 @@ fn Test.is_only_negative(self) -> Bool {
   claim result == every count: Threshold { count < 0 or not @allows(count) }
 
   least = max(@from else 0, 0)
-  prove @allows(least) or @below is some(limit) and limit <= least
   @below is some(below) and below <= least
 }
 

@@ -62,17 +62,12 @@ proof fn ages_with_its_count(
 
   claim has_aged(ladder, post, earlier, later)
 
-  prove ages_at(ladder, post, earlier) == ages(rule, above, post, earlier)
   prove ages_at(ladder, post, later) == ages(rule, above, post, later)
-  if rule.wording.measure is some(measure) {
-    prove ages(rule, above, post, earlier).from is some(from)
-      and from == post.count(measure, earlier) * measure.seconds_long
-  } else {
-    if rule.tests.max_by(test => Int(test.measure)) is some(largest) {
-      // The words read as some age, and so not as younger than themselves.
-      spec left = narrowing.counts_left(largest.measure, rule, above)
-      spec count = left?.first else post.count(largest.measure, later)
-      prove ages_by_tests(rule, above).has(count * largest.measure.seconds_long)
-    }
+  if rule.wording.measure is none
+      and rule.tests.max_by(test => Int(test.measure)) is some(largest) {
+    // The words read as some age, and so not as younger than themselves.
+    spec left = narrowing.counts_left(largest.measure, rule, above)
+    spec count = left?.first else post.count(largest.measure, later)
+    prove ages_by_tests(rule, above).has(count * largest.measure.seconds_long)
   }
 }
