@@ -37,3 +37,14 @@ has_no_fault() {
 has_no_fault 'when years < 5000: {seconds}s\notherwise: {seconds} seconds'
 has_no_fault 'when years < 5000: {seconds}s\notherwise: {seconds}s'
 has_no_fault 'when years = 5000: long ago\notherwise:\none: 1s\nother: {seconds}s'
+
+# A thousand rules, listed from the highest count down, leave the next one only its last day.
+{
+  seq 999 -1 0 | sed 's/.*/when calendar_days = &: day &/'
+  printf 'when calendar_days <= 1000 and hours < 23990: long ago\notherwise: {hours}h\n'
+} > ladder
+code=0
+"$PROGRAM" trace ladder -z UTC --years 9997 --show faults 0001-01-01T23:00:00Z > out || code=$?
+[ "$code" = 1 ]
+grep -q '"23990h" (line 1002) comes after "long ago" (line 1001)$' out
+grep -q ': 1 fault$' out
