@@ -1,11 +1,9 @@
 # Notes
 
 ## Open questions about the spec
-- **Should rule 9 cover `otherwise`, and a rule that has no count left from 0 up?** Here those two
-  aren't narrowed, as the owner asked, so spelling out their range can change what a trace finds. If
-  the rules above leave only hours 1 to 23, "hours ago" after "yesterday" is a fault under
-  `hours = 1..23`, but not under `otherwise`. The second kind only wins in a trace where clocks go
-  back over midnight.
+- **Does `check` go by post and then by zone, or the other way round?** Here each post is traced in
+  every zone before the next post is. So a flaw's example is its earliest post, and the order of the
+  zones only breaks ties. No count depends on this.
 
 ## What must always hold
 1. A label stays the same until its reported expiry.
@@ -17,9 +15,15 @@
 7. A trace reports a label as running backward only if it does, and misses no step back.
 8. A trace in which a label comes back after another always has a fault.
 9. A trace finds the same backward labels whether a rule spells out its range of counts, or leaves an
-   end of it to earlier rules that test only that measure. The question above has the two exceptions.
+   end of it to earlier rules that test only that measure. There are two exceptions, which are never
+   narrowed: `otherwise`, and a rule that has no count left from 0 up.
 10. A rule for future posts is never a fault just because the trace didn't reach it, and every other
     rule that gave no label is.
+11. A trace calls untrue exactly the instants at which the winning rule's `means` fails, however
+    briefly. Each unbroken period of that under one rule is one fault.
+12. `check` reports just the flaws that tracing those posts in those zones shows, with exact counts,
+    and `trace` reproduces each example.
+13. A `means` line never changes a label, an expiry or any other fault.
 
 ## Other rules
 - Times are kept to the microsecond, in the years 1 to 9998 in UTC. An expiry of `never` means that
@@ -57,6 +61,9 @@
   one slip gives one fault.
 - When labels are compared, a month or a year has its average length.
 - The English sample counts whole months in "2 months ago", and says "a month ago" for one.
-- A bad timestamp stops the run. The output for the posts before it is still printed.
+- A bad timestamp stops `label` or `trace`. The output for the posts before it is still printed.
+- `check` refuses a zone as repeated only if its name is. Two names for one zone, such as `UTC` and
+  `Etc/UTC`, count as two zones.
+- A `means` line that stands above one of its rule's plural forms is the line that's reported.
 - A number in a ladder has at most 12 digits. A wording can't hold a literal brace or a control
   character.
