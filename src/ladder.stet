@@ -1,6 +1,7 @@
 // A ladder of rules, the label that it gives a post, and when that label expires.
 import zone { Zone }
 import ./clock { Deadline, Instant, end_of_time }
+import ./meaning { Assertion }
 import ./post { Count, Measure, Post, Threshold, Weekday }
 import ./wording { Wording }
 
@@ -15,8 +16,9 @@ pub type Comparison =
   | more_than(Count)
   | between(first: Count, last: Count)
 
-// A rule matches when all of its tests pass. `line` is where it stands in the ladder's file.
-pub data Rule { line: Int, tests: List<Test>, wording: Wording }
+// A rule matches when all of its tests pass. `line` is where it stands in the ladder's file. Its
+// words are true when all that it `means` holds, which has no bearing on whether it matches.
+pub data Rule { line: Int, tests: List<Test>, wording: Wording, means: List<Assertion> = [] }
 
 pub data Ladder { rules: List<Rule>, week_start: Weekday = :monday }
 

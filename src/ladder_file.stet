@@ -1,6 +1,7 @@
 // Reads a ladder from its file, whose every line is `head: body`. README.md describes the format.
 import scan { Scanner }
 import ./ladder { Comparison, Ladder, Rule, Test }
+import ./meaning { Assertion }
 import ./plural { Category, Condition }
 import ./post { Measure, Weekday }
 import ./syntax { Mistake, expected, name_chars, read_number, read_range }
@@ -18,6 +19,8 @@ type Parser {
   month_names: MonthNames? = none,
 }
 
+const misplaced_means: Str = "a \"means\" line goes below a rule, after any plural forms"
+
 pub fn parse(source: Str) -> Ladder fails ParseError {
   lines = split_lines(source)
   var parser = Parser {}, at = 0
@@ -26,6 +29,11 @@ pub fn parse(source: Str) -> Ladder fails ParseError {
     var end = at + 1
     while line.body.is_empty() and end < lines.size and lines[end].category() is not none {
       end += 1
+    }
+
+    // Without this, the rule would be blamed for lacking the forms that are below its `means`.
+    if line.body.is_empty() and lines[end..] is [means, form, ..] {
+      if means.head == "means" and form.category() is not none { fail means.error(misplaced_means) }
     }
 
     parser.read_line(line, forms: lines[at + 1..end]) catch Mistake(e) {
@@ -77,6 +85,7 @@ fn Parser.read_line(edit self, line: Line, forms: [Line]) {
   match line.head.words().list() {
     ["when", ..] => @add_rule(line, read_tests(line.head.trim_prefix("when")), forms)
     ["otherwise"] => @add_rule(line, [], forms)
+    ["means"] => @set_means(line.body)
     ["week", "starts"] => @set_week_start(line.body)
     ["weekday", "names"] => @set_weekday_names(line.body)
     ["month", "names"] => @set_month_names(line.body)
@@ -130,6 +139,16 @@ fn Parser.add_rule(edit self, line: Line, take tests: List<Test>, forms: [Line])
   @rules.push(Rule { line: line.number, tests, wording })
 }
 
+// Settings can't come between rules, so the last rule is the one just above.
+fn Parser.set_means(edit self, text: Str) {
+  edit rule = @rules.last() else fail Mistake { message: misplaced_means }
+  if not rule.means.is_empty() {
+    fail Mistake { message: "this rule already has a \"means\" line" }
+  }
+
+  rule.means = read_assertions(text)
+}
+
 fn read_tests(text: Str) -> List<Test> {
   var scanner = scan.new(text)
   var tests: List<Test> = [read_test(edit scanner)]
@@ -139,9 +158,40 @@ fn read_tests(text: Str) -> List<Test> {
 }
 
 fn read_test(edit scanner: Scanner) -> Test {
+  Test(read_measure(edit scanner), read_comparison(edit scanner))
+}
+
+fn read_assertions(text: Str) -> List<Assertion> {
+  var scanner = scan.new(text)
+  var assertions: List<Assertion> = [read_assertion(edit scanner)]
+  while scanner.eat_keyword("and", name_chars) { assertions.push(read_assertion(edit scanner)) }
+  if scanner.skip_to_token() is not none { fail expected("\"and\"", edit scanner) }
+  assertions
+}
+
+fn read_assertion(edit scanner: Scanner) -> Assertion {
+  if not is_at_equation(scanner) { return :passes(read_test(edit scanner)) }
+
+  one = read_measure(edit scanner)
+  _ = scanner.eat_token("=")
+  other = read_measure(edit scanner)
+  if min(one.seconds_long, other.seconds_long) < Measure.days.seconds_long {
+    fail Mistake { message: "only measures of a day or longer can be equated" }
+  }
+
+  :equal(one, other)
+}
+
+// Looks ahead for a name, `=` and another name.
+fn is_at_equation(take scanner: Scanner) -> Bool {
+  _ = scanner.eat_word(name_chars)
+  scanner.eat_token("=") and scanner.skip_to_token() is some(next) and next.is_letter()
+}
+
+fn read_measure(edit scanner: Scanner) -> Measure {
   name = scanner.eat_word(name_chars)
   if name.is_empty() { fail expected("a measure", edit scanner) }
-  Test(syntax.measure_named(name), read_comparison(edit scanner))
+  syntax.measure_named(name)
 }
 
 fn read_comparison(edit scanner: Scanner) -> Comparison {

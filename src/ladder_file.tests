@@ -112,6 +112,66 @@ test "a post's date needs its language's names" {
   expect mistake_in("month names: a") == "1: expected 12 names, with commas between them"
 }
 
+test "a means line belongs to the rule above it" {
+  ladder = parse("""
+    plural one: n = 1
+    when hours < 24: today
+    when days < 3:
+      one: a day ago
+      other: \{days} days ago
+
+      # A comment may come between.
+      means: calendar_days=days and hours = 24..71 and years = calendar_weeks
+    otherwise: long ago
+    means: months > -1
+    """)
+  expect ladder.rules[0].means == []
+  expect ladder.rules[1].means == [
+    :equal(:calendar_days, :days),
+    :passes(Test { measure: :hours, from: 24, below: 72 }),
+    :equal(:years, :calendar_weeks),
+  ]
+  expect ladder.rules[2].means == [:passes(Test { measure: :months, from: 0 })]
+}
+
+test "a misplaced or second means line is reported with its own line" {
+  means = "means: days = 1"
+  misplaced = `a "means" line goes below a rule, after any plural forms`
+  expect mistake_in("{means}\notherwise: x") == "1: {misplaced}"
+  expect mistake_in("week starts: sunday\n{means}") == "2: {misplaced}"
+  expect mistake_in_forms([means, `one: {days}`, `other: {days}`]) == "3: {misplaced}"
+  expect mistake_in_forms([`one: {days}`, means, `other: {days}`]) == "4: {misplaced}"
+  expect mistake_in("otherwise: x\n{means}\n{means}") == `3: this rule already has a "means" line`
+
+  // Here it's the other line that's wrong.
+  expect mistake_in("otherwise:\n{means}") == "1: the wording is missing"
+  expect mistake_in("otherwise: x\n{means}\none: y")
+    == "3: a plural form goes below a rule that has nothing after its colon"
+}
+
+fn mistake_in_means(tests: Str) -> Text { mistake_in("otherwise: x\nmeans: {tests}") }
+
+test "a malformed means line is reported with its line" {
+  expect mistake_in_means(each("", "days = 1 and")) == "2: expected a measure"
+  expect mistake_in_means("days =") == "2: expected a whole number"
+  expect mistake_in_means("days = 1 or days = 2") == `2: expected "and" at "or days = 2"`
+  expect mistake_in_means("days = weeks..3") == `2: expected "and" at "..3"`
+  expect mistake_in_means("days = day").starts_with(`2: "day" isn't a measure`)
+}
+
+test "only a means line compares measures, by = alone, and only those of a day or longer" {
+  expect mistake_in("when days = calendar_days: x")
+    == `1: expected a whole number at "calendar_days"`
+  expect mistake_in_means("days {each("<", "<=", ">=", ">")} weeks")
+    == `2: expected a whole number at "weeks"`
+
+  one = each(Measure.all)
+  other = each(Measure.all)
+  is_short = [one, other].any(measure => measure is :seconds | :minutes | :hours)
+  expect mistake_in_means("{one.name} = {other.name}")
+    == if is_short { "2: only measures of a day or longer can be equated" } else { "no mistake" }
+}
+
 test "a damaged ladder is refused or else works" (
   position: u16,
   new_byte: u8?,

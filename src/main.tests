@@ -398,3 +398,20 @@ test "a rule for future posts is like any other once it matches" with scenarios 
     expect run_command(command) == CommandResult { stdout: "Traced 1 post for 5 years: 0 faults\n" }
   })
 }
+
+const untrue_ladder: Str = """
+  when days < 1: today
+    means: calendar_days = 0
+  when days = 1: yesterday
+    means: calendar_days = 1
+  otherwise: \{days} days ago
+  """
+
+test "label gives the same row even where the words are untrue" with scenarios {
+  command = "label a.ladder --zone America/New_York --now 2026-03-09T12:00:00-04:00"
+  row = "2026-03-07T23:30:00-05:00\tyesterday\t2026-03-10T00:30:00-04:00\tline 3\n"
+  with_tool(() => {
+    write_file("a.ladder", untrue_ladder)
+    expect run_command("{command} 2026-03-07T23:30:00-05:00") == CommandResult { stdout: row }
+  })
+}
