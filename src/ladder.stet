@@ -77,7 +77,7 @@ fn Test.is_only_negative(self) -> Bool {
   @below is some(below) and below <= least
 }
 
-fn Test.passes(self, post: Post, now: Instant) -> Bool {
+pub fn Test.passes(self, post: Post, now: Instant) -> Bool {
   claim result == @allows(post.count(@measure, now))
 
   count = post.count(@measure, now)
@@ -206,7 +206,7 @@ pub fn Rule.same_match_until(self, post: Post, now: Instant) -> Deadline {
   deadline
 }
 
-fn Test.same_result_until(self, post: Post, now: Instant) -> Deadline {
+pub fn Test.same_result_until(self, post: Post, now: Instant) -> Deadline {
   claim now < result
   claim every later: Instant {
     if now <= later < result { @passes(post, later) == @passes(post, now) }
@@ -224,7 +224,5 @@ pub fn Rule.same_count_until(self, post: Post, now: Instant) -> Deadline {
     if now <= later < result { @shown_count(post, later) == @shown_count(post, now) }
   }
 
-  measure = @wording.measure else return end_of_time
-  count = post.count(measure, now)
-  min(post.same_side_until(measure, count, now), post.same_side_until(measure, count + 1, now))
+  post.same_count_until(@wording.measure else return end_of_time, now)
 }

@@ -140,6 +140,17 @@ pub fn Post.same_side_until(
   clock.same_side_until(@viewer, Day.of(first_day) else return end_of_time, now)
 }
 
+// Returns a deadline before which the count stays as it is. It too may be early.
+pub fn Post.same_count_until(self, measure: Measure, now: Instant) -> Deadline {
+  claim now < result
+  claim every later: Instant {
+    if now <= later < result { @count(measure, later) == @count(measure, now) }
+  }
+
+  count = @count(measure, now)
+  min(@same_side_until(measure, count, now), @same_side_until(measure, count + 1, now))
+}
+
 fn calendar_count(measure: Measure, week_start: Weekday, posted: Day, today: Day) -> Count {
   require not measure.is_elapsed
   claim if measure == :calendar_weeks {
