@@ -2,7 +2,8 @@
 
 Turns timestamps into labels such as "yesterday" or "3 weeks ago", by a ladder of wording rules that
 you write for each language, and gives the exact instant at which each label must change. It also
-traces posts through the years to find a ladder's gaps, unused rules and labels that run backward.
+traces posts through the years to find a ladder's gaps, unused rules, labels that run backward and
+words that are untrue.
 
 Build it with `stet build -o tmp/ago`.
 
@@ -100,6 +101,30 @@ A wording can show one measure, as in `{hours}`, and when the post was made on t
 
 A rule with nothing after its colon has a line for each of the language's plural forms, and one for
 `other`. A form may leave out the count only if it stands for a single number, as `n = 1` does.
+
+## Saying what words mean
+
+A rule may be followed, after any plural forms, by one `means` line. It takes tests as `when` does, and
+all must pass. Here alone, a test may also equate two measures of a day or longer.
+
+    when days < 1: today
+      means: calendar_days = 0
+    when days = 1: yesterday
+      means: calendar_days = 1
+    when days < 3: {days} days ago
+      means: calendar_days = days
+    otherwise: earlier
+
+It never changes a label. `trace` counts a fault for each unbroken period in which one rule wins and
+its `means` fails, and gives the words at the period's start. With that ladder in days.ladder:
+
+    $ tmp/ago trace days.ladder --zone UTC --years 1 --show faults 2026-01-10T18:00:00Z
+    Posted 2026-01-10T18:00:00+00:00, traced until 2027-01-10T18:00:00+00:00
+    untrue: "today" (line 1) from 2026-01-11T00:00:00+00:00 until 2026-01-11T18:00:00+00:00
+    untrue: "yesterday" (line 3) from 2026-01-12T00:00:00+00:00 until 2026-01-12T18:00:00+00:00
+    untrue: "2 days ago" (line 5) from 2026-01-13T00:00:00+00:00 until 2026-01-13T18:00:00+00:00
+
+    Traced 1 post for 1 year: 3 faults
 
 ## What's proved, and what's tested
 

@@ -415,3 +415,70 @@ test "label gives the same row even where the words are untrue" with scenarios {
     expect run_command("{command} 2026-03-07T23:30:00-05:00") == CommandResult { stdout: row }
   })
 }
+
+test "trace reports words that are untrue" with scenarios {
+  command = "trace a.ladder --zone America/New_York --years 1 --show faults"
+  output = """
+    Posted 2026-03-07T23:30:00-05:00, traced until 2027-03-07T23:30:00-05:00
+    untrue: "today" (line 1) from 2026-03-08T00:00:00-05:00 until 2026-03-09T00:30:00-04:00
+    untrue: "yesterday" (line 3) from 2026-03-09T00:30:00-04:00 until 2026-03-10T00:30:00-04:00
+
+    Traced 1 post for 1 year: 2 faults
+
+    """
+  with_tool(() => {
+    write_file("a.ladder", untrue_ladder)
+    expect run_command("{command} 2026-03-07T23:30:00-05:00")
+      == CommandResult { exit_code: 1, stdout: output }
+  })
+}
+
+test "a means line may follow plural forms, and equate two measures" with scenarios {
+  ladder = """
+    plural one: n = 1
+    when hours < 24: \{hours}h
+    when days < 3:
+      one: a day ago
+      other: \{days} days ago
+      means: calendar_days = days
+    otherwise: long ago
+      means: months >= 1 and years >= 1
+    """
+  output = """
+    Posted 2026-01-10T18:00:00+00:00, traced until 2027-01-10T18:00:00+00:00
+    untrue: "a day ago" (line 3) from 2026-01-12T00:00:00+00:00 until 2026-01-12T18:00:00+00:00
+    untrue: "2 days ago" (line 3) from 2026-01-13T00:00:00+00:00 until 2026-01-13T18:00:00+00:00
+    untrue: "long ago" (line 7) from 2026-01-13T18:00:00+00:00 until 2027-01-10T00:00:00+00:00
+
+    Traced 1 post for 1 year: 3 faults
+
+    """
+  with_tool(() => {
+    write_file("a.ladder", ladder)
+    expect run_command("trace a.ladder --zone UTC --years 1 --show faults 2026-01-10T18:00:00Z")
+      == CommandResult { exit_code: 1, stdout: output }
+  })
+}
+
+test "untrue lines follow the backward ones, with every --show" with scenarios {
+  ladder: List<Text> = [
+    "when calendar_days = 1 and hours < 6: yesterday",
+    "means: hours >= 1",
+    `when hours >= 1: {hours}h`,
+    "means: days < 2",
+  ]
+  ending = """
+    gap: no rule matches from 2026-01-10T23:30:00+00:00 until 2026-01-11T00:00:00+00:00
+    backward: at 2026-01-11T05:30:00+00:00, "6h" (line 3) comes after "yesterday" (line 1)
+    untrue: "yesterday" (line 1) from 2026-01-11T00:00:00+00:00 until 2026-01-11T00:30:00+00:00
+    untrue: "48h" (line 3) from 2026-01-12T23:30:00+00:00 until the trace ends
+
+    Traced 1 post for 1 year: 4 faults
+
+    """
+  with_tool(() => {
+    traced = trace_late_post(ladder, "--show {each("faults", "rules", "labels")}")
+    expect traced.exit_code == 1
+    expect traced.stdout.ends_with(ending)
+  })
+}

@@ -1,7 +1,8 @@
 // The text that the commands print.
 import ./backward { Reversal }
-import ./clock { Instant }
+import ./clock { Deadline, Instant }
 import ./ladder { Ladder }
+import ./meaning { Untruth }
 import ./post { Post }
 import ./timeline { Stretch }
 import ./usage { Usage }
@@ -43,14 +44,17 @@ fn timeline_row(ladder: Ladder, post: Post, from: Instant, labels: Str) -> Text 
 }
 
 pub fn gap(post: Post, stretch: Stretch, end: Instant) -> Text {
-  from = clock.format(post.viewer, stretch.from)
-  until: Text = if stretch.until == end {
-    "the trace ends"
-  } else {
-    clock.format(post.viewer, stretch.until)
-  }
+  "gap: no rule matches {period(post, stretch.from, stretch.until, end)}"
+}
 
-  "gap: no rule matches from {from} until {until}"
+pub fn untruth(ladder: Ladder, post: Post, found: Untruth, end: Instant) -> Text {
+  label = "\"{label_at(ladder, post, found.from)}\" ({rule_name(ladder, found.rule)})"
+  "untrue: {label} {period(post, found.from, found.until, end)}"
+}
+
+fn period(post: Post, from: Instant, until: Deadline, end: Instant) -> Text {
+  last: Text = if until == end { "the trace ends" } else { clock.format(post.viewer, until) }
+  "from {clock.format(post.viewer, from)} until {last}"
 }
 
 pub fn reversal(ladder: Ladder, post: Post, found: Reversal) -> Text {

@@ -2,6 +2,7 @@
 import ./backward { Reversal }
 import ./clock { Instant }
 import ./ladder { Ladder }
+import ./meaning { Untruth }
 import ./post { Post }
 import ./report
 import ./timeline { Stretch }
@@ -26,11 +27,13 @@ pub type Tracer {
   claim every index, usage in @usages { is_true_of(usage, @ladder, index, @traces) }
 
   // While there are no faults, each of those posts has had a label at every instant, and none
-  // of its labels has come back.
+  // of its labels has come back or been untrue.
   claim @fault_count >= 0
     and if @fault_count == 0 {
       every trace in @traces {
-        not has_gap(@ladder, trace) and not has_repeat(@ladder, trace)
+        not has_gap(@ladder, trace)
+          and not has_repeat(@ladder, trace)
+          and not has_untruth(@ladder, trace)
       }
     }
 
@@ -69,8 +72,19 @@ spec fn has_repeat(ladder: Ladder, trace: Trace) -> Bool {
   }
 }
 
+spec fn has_untruth(ladder: Ladder, trace: Trace) -> Bool {
+  any at: Instant, index: Size {
+    trace.post.at <= at < trace.end and meaning.is_untrue(ladder, index, trace.post, at)
+  }
+}
+
 // One post's timeline, and the faults in it.
-data Findings { stretches: List<Stretch>, gaps: List<Stretch>, reversals: List<Reversal> }
+data Findings {
+  stretches: List<Stretch>,
+  gaps: List<Stretch>,
+  reversals: List<Reversal>,
+  untruths: List<Untruth>,
+}
 
 pub fn Tracer.new(ladder: Ladder, detail: Detail) -> Tracer {
   claim result.traces.size == 0
@@ -95,25 +109,32 @@ fn Tracer.examine(edit self, post: Post, end: Instant) -> Findings {
   claim backward.has_every_step_back(result.reversals, @ladder, post, end)
   claim backward.has_every_return(result.reversals, @ladder, post, end)
   claim backward.has_every_repeat(result.reversals, @ladder, post, end)
-  claim @fault_count == old @fault_count + result.gaps.size + result.reversals.size
+
+  // The untrue periods hold just the instants at which the winner's `means` fails.
+  claim meaning.are_the_untruths(result.untruths, @ladder, post, end)
+  claim @fault_count
+    == old @fault_count + result.gaps.size + result.reversals.size + result.untruths.size
 
   stretches = timeline.stretches(@ladder, post, end)
   gaps = stretches.filter(stretch => stretch.winner is none)
   reversals = backward.find(@ladder, post, stretches)
+  untruths = meaning.untruths(@ladder, post, stretches)
   proof timeline.hold_every_instant(stretches, post.at, end)
 
   usage.record(edit @usages, @ladder, post, stretches)
   @post_count += 1
-  @fault_count += gaps.size + reversals.size
+  @fault_count += gaps.size + reversals.size + untruths.size
   @traces = proof_only(@traces + [Trace { post, end }])
-  Findings { stretches, gaps, reversals }
+  Findings { stretches, gaps, reversals, untruths }
 }
 
 pub fn Tracer.follow<E>(edit self, post: Post, end: Instant, print: fn([u8]) fails E) fails E {
   claim @traces == old @traces + [Trace { post, end }]
 
-  Findings { stretches, gaps, reversals } = @examine(post, end)
-  if @detail == :faults and gaps.is_empty() and reversals.is_empty() { return }
+  Findings { stretches, gaps, reversals, untruths } = @examine(post, end)
+  if @detail == :faults and gaps.is_empty() and reversals.is_empty() and untruths.is_empty() {
+    return
+  }
 
   print(report.heading(post, end))
   match @detail {
@@ -130,6 +151,7 @@ pub fn Tracer.follow<E>(edit self, post: Post, end: Instant, print: fn([u8]) fai
 
   for gap in gaps { print("{report.gap(post, gap, end)}\n") }
   for found in reversals { print("{report.reversal(@ladder, post, found)}\n") }
+  for period in untruths { print("{report.untruth(@ladder, post, period, end)}\n") }
   print("\n")
 }
 
