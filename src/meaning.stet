@@ -138,3 +138,24 @@ pub spec fn are_the_untruths(found: [Untruth], ladder: Ladder, post: Post, end: 
         or (found[i - 1].until == found[i].from and found[i - 1].rule != found[i].rule)
     }
 }
+
+spec fn differ_only_in_means(ladder: Ladder, other: Ladder) -> Bool {
+  ladder.rules.size == other.rules.size and every index, rule in ladder.rules {
+    rule.tests == other.rules[index].tests and rule.wording == other.rules[index].wording
+  }
+}
+
+pub proof fn never_changes_a_label(ladder: Ladder, other: Ladder, post: Post, now: Instant) {
+  require differ_only_in_means(ladder, other)
+  claim ladder.winner(post, now) == other.winner(post, now)
+  claim ladder.label(post, now) == other.label(post, now)
+}
+
+pub proof fn never_changes_an_expiry(ladder: Ladder, other: Ladder, post: Post, now: Instant) {
+  require differ_only_in_means(ladder, other)
+  claim ladder.expiry(post, now) == other.expiry(post, now)
+
+  never_changes_a_label(ladder, other, post, now)
+  never_changes_a_label(ladder, other, post, ladder.expiry(post, now) else now)
+  never_changes_a_label(ladder, other, post, other.expiry(post, now) else now)
+}

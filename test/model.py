@@ -12,6 +12,7 @@ from collections import namedtuple
 from concurrent.futures import ProcessPoolExecutor
 from datetime import datetime, timedelta, timezone
 from functools import cache
+from itertools import groupby
 from zoneinfo import ZoneInfo
 
 CLOCK_CHANGES = [
@@ -100,13 +101,16 @@ LANGUAGES = [
 # A test allows the counts from `first` to `last`, which may be infinite.
 Test = namedtuple("Test", "text measure first last")
 
+Equation = namedtuple("Equation", "text one other")
+
 # `forms` has the words for each plural form, or just for "other". `shown` is a measure, or None.
-Rule = namedtuple("Rule", "line tests shown forms")
+# `means` has Tests and Equations.
+Rule = namedtuple("Rule", "line tests shown forms means", defaults=[()])
 Ladder = namedtuple("Ladder", "source language rules")
 Post = namedtuple("Post", "at zone week_start")
 
 # What's true from `at` until the next look. `rules` are those that match.
-Look = namedtuple("Look", "at rules label reading")
+Look = namedtuple("Look", "at rules label reading is_untrue")
 
 # A label reads as at least `youngest` seconds old, and less than `limit`.
 Reading = namedtuple("Reading", "youngest limit")
@@ -177,6 +181,12 @@ def reading_of(ladder, rule, age):
                    min((test.last + 1 for test in tests), default=INFINITY) * LENGTHS[largest])
 
 
+def holds(test, age):
+    if isinstance(test, Equation):
+        return age[test.one] == age[test.other]
+    return test.first <= age[test.measure] <= test.last
+
+
 def end_of_trace(post):
     return post.at.replace(year=post.at.year + 1)
 
@@ -197,8 +207,10 @@ def follow(ladder, post):
     start, end = post.at - timedelta(days=3), end_of_trace(post)
     instants = {start, post.at, *date_changes(post)}
     for rule in ladder.rules:
-        for test in rule.tests:
-            if test.measure in ELAPSED:
+        for test in [*rule.tests, *rule.means]:
+            if isinstance(test, Equation):
+                instants.update(post.at + count * ELAPSED["days"] for count in range(367))
+            elif test.measure in ELAPSED:
                 instants.update(post.at + count * ELAPSED[test.measure]
                                 for count in (test.first, test.last + 1) if abs(count) < 1e9)
         if rule.shown in ELAPSED:
@@ -210,13 +222,13 @@ def follow(ladder, post):
     looks = []
     for now in sorted(now for now in instants if start <= now < end):
         age = counts(post, now)
-        rules = [rule for rule in ladder.rules
-                 if all(test.first <= age[test.measure] <= test.last for test in rule.tests)]
+        rules = [rule for rule in ladder.rules if all(holds(test, age) for test in rule.tests)]
         if rules:
             label = label_of(ladder, rules[0], post, age)
-            looks.append(Look(now, rules, label, reading_of(ladder, rules[0], age)))
+            is_untrue = not all(holds(test, age) for test in rules[0].means)
+            looks.append(Look(now, rules, label, reading_of(ladder, rules[0], age), is_untrue))
         else:
-            looks.append(Look(now, rules, "(gap)", None))
+            looks.append(Look(now, rules, "(gap)", None, False))
     return looks
 
 
@@ -284,6 +296,19 @@ def overlapping_rule(rng, language, line):
     return Rule(line, tests, shown, {"other": "{hours}h" if shown else rng.choice("abcdef")})
 
 
+def random_means(rng):
+    def one_test():
+        if rng.random() < 0.6:
+            return random_test(rng, rng.choice(list(LIMITS)))
+        pair = rng.choices([measure for measure in LENGTHS if LENGTHS[measure] >= DAY], k=2)
+        if rng.random() < 0.6:  # These two are often equal.
+            unit = rng.choice(["days", "days", "weeks", "months", "years"])
+            pair = rng.sample([unit, f"calendar_{unit}"], 2)
+        return Equation(" = ".join(pair), *pair)
+
+    return [one_test() for _ in range(rng.choice([0, 0, 0, 1, 1, 2]))]
+
+
 def settings(language):
     return [f"plural {form}: {condition}" for form, condition in language.conditions.items()]
 
@@ -293,13 +318,15 @@ def random_ladder(rng, week_start, draw_rule):
     lines = [f"week starts: {WEEKDAYS[week_start]}", f"weekday names: {', '.join(WEEKDAYS)}",
              f"month names: {', '.join(MONTHS)}", *settings(language)]
     for _ in range(rng.randint(1, 6)):
-        rule = draw_rule(rng, language, len(lines) + 1)
+        rule = draw_rule(rng, language, len(lines) + 1)._replace(means=random_means(rng))
         rules.append(rule)
         head = "when " + " and ".join(t.text for t in rule.tests) if rule.tests else "otherwise"
         if len(rule.forms) == 1:
             lines.append(f"{head}: {rule.forms['other']}")
         else:
             lines += [f"{head}:", *(f"  {form}: {words}" for form, words in rule.forms.items())]
+        if rule.means:
+            lines.append("  means: " + " and ".join(test.text for test in rule.means))
     return Ladder("\n".join(lines), language, rules)
 
 
@@ -369,6 +396,13 @@ def backward(post, looks):
         previous = look
 
 
+def untrue(post, looks):
+    runs = [next(run) for _, run in groupby(looks, lambda look: (rule_name(look), look.is_untrue))]
+    ends = [stamp(post, look.at) for look in runs[1:]] + ["the trace ends"]
+    return [f'untrue: "{look.label}" ({rule_name(look)}) from {stamp(post, look.at)} until {end}'
+            for look, end in zip(runs, ends) if look.is_untrue]
+
+
 def unused(ladder, looks):
     for rule in ladder.rules:
         matched = [look for look in looks if rule in look.rules]
@@ -382,7 +416,7 @@ def unused(ladder, looks):
 
 
 def with_noun(count, noun):
-    return f"{count} {noun}" if count == 1 else f"{count} {noun}s"
+    return f"{count} {noun}" if count == 1 else f"{count:,} {noun}s"
 
 
 def check_trace(ladder, traces):
@@ -394,9 +428,9 @@ def check_trace(ladder, traces):
         width = 32 if post.at.microsecond else 25
         expected += [f"  {stamp(post, look.at):{width}}  {rule_name(look):8}  {look.label}"
                      for look in changes(looks)]
-        expected += [*gaps(post, looks), *backward(post, looks), ""]
+        expected += [*gaps(post, looks), *backward(post, looks), *untrue(post, looks), ""]
     expected += unused(ladder, [look for _, looks in traces for look in looks])
-    faults = sum(line.startswith(("gap:", "backward:", "unused:")) for line in expected)
+    faults = sum(line.startswith(("gap:", "backward:", "untrue:", "unused:")) for line in expected)
     expected.append(f"Traced {with_noun(len(posts), 'post')} for 1 year: "
                     + with_noun(faults, "fault"))
 
