@@ -1,12 +1,12 @@
 // Traces posts one after another, and prints their timelines and the ladder's faults.
 import ./backward { Reversal }
 import ./clock { Instant }
+import ./coverage { Coverage, Trace }
 import ./ladder { Ladder }
 import ./meaning { Untruth }
 import ./post { Post }
 import ./report
 import ./timeline { Stretch }
-import ./usage { Usage, ever_matches, loses_to, wins }
 
 pub type Detail =
   | faults  // only the faults
@@ -16,49 +16,22 @@ pub type Detail =
 pub type Tracer {
   ladder: read Ladder,
   detail: Detail,
-  usages: List<Usage>,
+  coverage: Coverage,
   pub readonly post_count: Int = 0,
   pub readonly fault_count: Int = 0,
-  traces: ProofOnly<List<Trace>> = proof_only([]),
 }
-  claim @usages.size == @ladder.rules.size
+  claim identical(@coverage.ladder, @ladder)
 
-  // What's recorded of each rule is true of every instant of all the posts so far.
-  claim every index, usage in @usages { is_true_of(usage, @ladder, index, @traces) }
-
-  // While there are no faults, each of those posts has had a label at every instant, and none
+  // While there are no faults, each of the posts so far has had a label at every instant, and none
   // of its labels has come back or been untrue.
   claim @fault_count >= 0
     and if @fault_count == 0 {
-      every trace in @traces {
+      every trace in @coverage.traces {
         not has_gap(@ladder, trace)
           and not has_repeat(@ladder, trace)
           and not has_untruth(@ladder, trace)
       }
     }
-
-// A post that was followed until `end`.
-spec data Trace { post: Post, end: Instant }
-
-spec fn is_true_of(usage: Usage, ladder: Ladder, index: Int, traces: [Trace]) -> Bool {
-  rule = ladder.rules.get(index) else return false
-  has_won = any trace in traces { wins(ladder, index, trace.post, trace.end) }
-  match usage {
-    :never_matched => not has_won
-      and every trace in traces { not ever_matches(rule, trace.post, trace.end) }
-    :hidden(winner) => not has_won
-      and any trace in traces { loses_to(ladder, rule, winner, trace.post, trace.end) }
-    :used => has_won
-  }
-}
-
-// A rule that gave no label is a fault, unless it's for future posts and no trace reached it.
-spec fn is_unused(ladder: Ladder, index: Int, traces: [Trace]) -> Bool {
-  rule = ladder.rules.get(index) else return false
-  has_won = any trace in traces { wins(ladder, index, trace.post, trace.end) }
-  was_reached = any trace in traces { ever_matches(rule, trace.post, trace.end) }
-  not has_won and (was_reached or not rule.needs_a_negative_count())
-}
 
 spec fn has_gap(ladder: Ladder, trace: Trace) -> Bool {
   any at: Instant {
@@ -87,13 +60,13 @@ data Findings {
 }
 
 pub fn Tracer.new(ladder: Ladder, detail: Detail) -> Tracer {
-  claim result.traces.size == 0
+  claim result.coverage.traces.size == 0
 
-  Tracer { ladder, detail, usages: List.filled(ladder.rules.size, Usage.never_matched) }
+  Tracer { ladder, detail, coverage: Coverage(ladder) }
 }
 
 fn Tracer.examine(edit self, post: Post, end: Instant) -> Findings {
-  claim @traces == old @traces + [Trace { post, end }]
+  claim @coverage.traces == old @coverage.traces + [Trace { post, end }]
 
   // The gaps hold just the instants at which the post has no label.
   claim every at: Instant {
@@ -121,15 +94,14 @@ fn Tracer.examine(edit self, post: Post, end: Instant) -> Findings {
   untruths = meaning.untruths(@ladder, post, stretches)
   proof timeline.hold_every_instant(stretches, post.at, end)
 
-  usage.record(edit @usages, @ladder, post, stretches)
+  @coverage.add(post, end, stretches)
   @post_count += 1
   @fault_count += gaps.size + reversals.size + untruths.size
-  @traces = proof_only(@traces + [Trace { post, end }])
   Findings { stretches, gaps, reversals, untruths }
 }
 
 pub fn Tracer.follow<E>(edit self, post: Post, end: Instant, print: fn([u8]) fails E) fails E {
-  claim @traces == old @traces + [Trace { post, end }]
+  claim @coverage.traces == old @coverage.traces + [Trace { post, end }]
 
   Findings { stretches, gaps, reversals, untruths } = @examine(post, end)
   if @detail == :faults and gaps.is_empty() and reversals.is_empty() and untruths.is_empty() {
@@ -157,17 +129,8 @@ pub fn Tracer.follow<E>(edit self, post: Post, end: Instant, print: fn([u8]) fai
 
 // Reports the rules that none of the posts used.
 pub fn Tracer.finish<E>(edit self, years: Int, print: fn([u8]) fails E) fails E {
-  claim if succeeds {
-    @fault_count
-      == old @fault_count
-        + range_list(0, @ladder.rules.size).count(index => is_unused(@ladder, index, @traces))
-  }
+  claim if succeeds { @fault_count == old @fault_count + @coverage.unused_count() }
 
-  for index, usage in @usages {
-    line = report.unused(@ladder, index, usage) else continue
-    print("{line}\n")
-    if usage.is_fault(@ladder.rules[index]) { @fault_count += 1 }
-  }
-
+  @fault_count += @coverage.report_unused(print)
   print(report.summary(@fault_count, @post_count, years))
 }
