@@ -55,6 +55,24 @@ fn add_or_extend(edit found: List<Untruth>, next: Untruth) {
   }
 }
 
+// This stops at the first untrue instant, since a stretch may have an untrue period every day.
+pub fn is_ever_untrue(ladder: Ladder, post: Post, stretch: Stretch) -> Bool {
+  proved require is_true_to(ladder, post, stretch)
+  claim result
+    == (stretch.winner is some(rule)
+      and any at: Instant { stretch.has(at) and is_untrue(ladder, rule, post, at) })
+
+  means = ladder.rules[stretch.winner else return false].means
+  var now = stretch.from
+  while is_true(means, post, now) {
+    next = same_truth_until(means, post, now)
+    if next >= stretch.until { return false }
+    now = next
+  }
+
+  true
+}
+
 fn is_true(means: [Assertion], post: Post, now: Instant) -> Bool {
   claim result == every assertion in means { assertion.is_met(post, now) }
 
