@@ -16,10 +16,10 @@ Build it with `stet build -o tmp/ago`.
 Each row has the post, its label, the label's expiry (or `never`) and the rule that won, with tabs
 between them. Where no rule matches, the label is `(gap)`.
 
-Both commands take RFC 3339 times with an offset, and read them from standard input, one on each
-line, if none are given. The zone and `--now` default to this machine's. The exit code is 0 if all is
-well, 1 if a gap or another fault was found, and 2 for bad input or a failed write. A closed pipe, as
-with `| head`, ends the command quietly with 141.
+Times are in RFC 3339, with an offset. `label` and `trace` read posts from standard input, one on each
+line, if none are given. Their zone and `--now` default to this machine's. Every command's exit code is
+0 if all is well, 1 if a gap or another fault was found, and 2 for bad input or a failed write. A closed
+pipe, as with `| head`, ends the command quietly with 141.
 
 ## Tracing a ladder
 
@@ -65,6 +65,40 @@ No other earlier rule narrows anything. Below `hours < 24`, or `calendar_days = 
 
 Two wordings that differ only in their digits are compared a label at a time. That can take a minute
 for each post if both count seconds for a year.
+
+## Checking a ladder across dates and zones
+
+`check` makes its own posts, traces each in every zone that you name, and groups the faults into flaws.
+
+    $ tmp/ago check ladders/flawed.ladder --zone America/New_York --zone Europe/Berlin --from 2026-01-01T00:00:00Z
+    gap after line 6: 32,352 of 35,040 traces
+      first: America/New_York, posted 2025-12-31T19:00:00-05:00
+      gap: no rule matches from 2026-01-28T19:00:00-05:00 until 2026-01-31T00:00:00-05:00
+    line 5 runs backward after line 4: 16,790 of 35,040 traces
+      first: America/New_York, posted 2025-12-31T19:00:00-05:00
+      backward: at 2026-01-01T07:00:00-05:00, "12h ago" (line 5) comes after "last night" (line 4)
+    unused: line 3 matches, but never wins; line 2 comes first
+    Checked 17,520 posts in 2 zones for 5 years: 3 flaws
+
+It makes a post at `--from`, and another every `--every` elapsed minutes (1 to 1440, 30 by default)
+while before `--until`, which by default is a year later. `--years` is as in `trace`. **It tries only
+those posts, in those zones.** A flaw that needs another minute, date or zone isn't found, and a rule
+that only such a post would use is called unused.
+
+| Flaw, in the order they're listed | The faults that it stands for |
+|-|-|
+| `gap at the post` | Gaps that begin there. |
+| `gap after line 6` | Other gaps, by the rule that won just before. |
+| `line 5 runs backward after line 4` | Backward labels, by the two rules that they name. |
+| `line 1 is untrue` | Periods in which that rule's [`means`](#saying-what-words-mean) fails. |
+| `unused: line 3 ...` | A rule that none of the traces used. |
+
+A trace counts once for a flaw, however often it shows it. The example is from the earliest post with
+that flaw, in the first of the zones where it has it. To see the rest of that trace, give `trace` the
+same zone, post and `--years`.
+
+The defaults in five zones take about 5 seconds on each sample. A rule that shows `{calendar_days}` for
+years on end is followed a day at a time, and makes that about a minute.
 
 ## Writing a ladder
 

@@ -4,9 +4,11 @@ import io
 import system
 import tzdata
 import zone { Zone }
+import ./checker
 import ./clock { Instant }
 import ./ladder { Ladder }
 import ./ladder_file
+import ./plan { Minutes, Plan }
 import ./report
 import ./tracer { Detail, Tracer }
 
@@ -17,6 +19,8 @@ type Command =
   | label(ladder: cli.File, posted: List<Text>, LabelOptions)
   // follow each post for years, and report the ladder's faults
   | trace(ladder: cli.File, posted: List<Text>, TraceOptions)
+  // trace many posts in several zones, and report each flaw once
+  | check(ladder: cli.File, CheckOptions)
 
 data LabelOptions {
   zone: Text?,  // the viewer's time zone, such as Europe/Berlin (default: this machine's)
@@ -29,9 +33,24 @@ data TraceOptions {
   show: Detail = :rules,  // how much to print
 }
 
+data CheckOptions {
+  zones: List<Text>,       // a viewer's time zone, such as Europe/Berlin (required)
+  from: Text,              // the time of the first post
+  until: Text?,            // make posts before this time (default: a year after the first)
+  interval: Minutes = 30,  // the time between posts
+  years: clock.Years = 5,  // how long to follow each post
+}
+
 Command is cli.Cli
 TraceOptions is cli.Cli { zone as "-z --zone NAME", show as "--show" }
 LabelOptions is cli.Cli { zone as "-z --zone NAME", now as "--now TIME" }
+
+CheckOptions is cli.Cli {
+  zones as "-z --zone NAME",
+  from as "--from TIME",
+  until as "--until TIME",
+  interval as "--every MINUTES"
+}
 
 table Outcome  | exit_code: u8 {
   clean        | 0
@@ -58,6 +77,7 @@ fn run(command: Command) -> Outcome {
   match command {
     :label(file, posted, options) => label_posts(read_ladder(file), posted, options)
     :trace(file, posted, options) => trace_posts(read_ladder(file), posted, options)
+    :check(file, options) => check_ladder(read_ladder(file), read_plan(options))
   }
 }
 
@@ -86,8 +106,7 @@ fn trace_posts(ladder: Ladder, posted: [Text], options: TraceOptions) -> Outcome
   var tracer = Tracer(ladder, options.show)
   io.with_stdout(print => {
     for_each_post(posted, at => {
-      end = clock.years_after(at, options.years)
-        else fail BadInput { message: "a trace can't go past the year 9998" }
+      end = clock.years_after(at, options.years) else fail too_late()
       tracer.follow(ladder.post(at, viewer), end, print)
     })
 
@@ -97,6 +116,41 @@ fn trace_posts(ladder: Ladder, posted: [Text], options: TraceOptions) -> Outcome
   })
 
   if tracer.fault_count == 0 { :clean } else { :faults_found }
+}
+
+fn too_late() -> BadInput { BadInput { message: "a trace can't go past the year 9998" } }
+
+fn check_ladder(ladder: Ladder, plan: Plan) -> Outcome {
+  var flaw_count = 0
+  io.with_stdout(print => { flaw_count = checker.check(ladder, plan, print) })
+  if flaw_count == 0 { :clean } else { :faults_found }
+}
+
+fn read_plan(options: CheckOptions) -> Plan {
+  zones = find_zones(options.zones)
+  from = read_instant(options.from, "--from: ")
+  given_until = options.until.map(text => read_instant(text, "--until: "))
+  until = given_until else clock.years_after(from, 1) else fail too_late()
+  if until <= from { fail BadInput { message: "--until must be after --from" } }
+
+  plan = Plan { zones, from, until, interval: options.interval, years: options.years }
+  if not plan.fits_in_time() { fail too_late() }
+  plan
+}
+
+fn find_zones(names: [Text]) -> List<Zone> {
+  if names.is_empty() { fail BadInput { message: "check needs at least one --zone" } }
+
+  var zones = List<Zone>()
+  for index, name in names {
+    if names[..index].has(name) {
+      fail BadInput { message: "the zone \"{name}\" is given twice" }
+    }
+
+    zones.push(find_zone(name))
+  }
+
+  zones
 }
 
 fn read_ladder(file: cli.File) -> Ladder {

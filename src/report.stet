@@ -1,8 +1,10 @@
 // The text that the commands print.
 import ./backward { Reversal }
 import ./clock { Deadline, Instant }
+import ./flaw { Flaw }
 import ./ladder { Ladder }
 import ./meaning { Untruth }
+import ./plan { Plan }
 import ./post { Post }
 import ./timeline { Stretch }
 import ./usage { Usage }
@@ -86,4 +88,28 @@ pub fn unused(ladder: Ladder, index: Size, usage: Usage) -> Text? {
 pub fn summary(fault_count: Int, post_count: Int, years: Int) -> Text {
   faults = fault_count.with_noun("fault", "faults")
   "Traced {post_count.with_noun("post", "posts")} for {years.with_noun("year", "years")}: {faults}\n"
+}
+
+pub fn flaw_heading(ladder: Ladder, flaw: Flaw, count: Int, trace_count: Int) -> Text {
+  name: Text = match flaw {
+    :gap_at_post => "gap at the post"
+    :gap_after(rule) => "gap after {rule_name(ladder, rule)}"
+    :backward(rule, after) =>
+      "{rule_name(ladder, rule)} runs backward after {rule_name(ladder, after)}"
+    :untrue(rule) => "{rule_name(ladder, rule)} is untrue"
+  }
+
+  "{name}: {count.with_commas()} of {trace_count.with_noun("trace", "traces")}\n"
+}
+
+pub fn example(post: Post, fault: Str) -> Text {
+  zone_name = post.viewer.name() else panic("a check's zones are given by name")
+  "  first: {zone_name}, posted {clock.format(post.viewer, post.at)}\n  {fault}\n"
+}
+
+pub fn check_summary(plan: Plan, flaw_count: Int) -> Text {
+  posts = plan.post_count().with_noun("post", "posts")
+  zones = plan.zones.size.with_noun("zone", "zones")
+  years = plan.years.with_noun("year", "years")
+  "Checked {posts} in {zones} for {years}: {flaw_count.with_noun("flaw", "flaws")}\n"
 }

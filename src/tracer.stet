@@ -52,7 +52,7 @@ spec fn has_untruth(ladder: Ladder, trace: Trace) -> Bool {
 }
 
 // One post's timeline, and the faults in it.
-data Findings {
+pub data Findings {
   stretches: List<Stretch>,
   gaps: List<Stretch>,
   reversals: List<Reversal>,
@@ -65,7 +65,7 @@ pub fn Tracer.new(ladder: Ladder, detail: Detail) -> Tracer {
   Tracer { ladder, detail, coverage: Coverage(ladder) }
 }
 
-fn Tracer.examine(edit self, post: Post, end: Instant) -> Findings {
+pub fn Tracer.examine(edit self, post: Post, end: Instant) -> Findings {
   claim @coverage.traces == old @coverage.traces + [Trace { post, end }]
 
   // The gaps hold just the instants at which the post has no label.
