@@ -115,6 +115,10 @@ Look = namedtuple("Look", "at rules label reading is_untrue")
 # A label reads as at least `youngest` seconds old, and less than `limit`.
 Reading = namedtuple("Reading", "youngest limit")
 
+# A line that `trace` prints, and the flaw that `check` counts it under. Flaws sort as they're listed.
+Fault = namedtuple("Fault", "text flaw")
+Flaw = namedtuple("Flaw", "kind lines name")
+
 
 @cache
 def counts(post, now):
@@ -366,18 +370,30 @@ def check_labels(rng, ladder, post, looks):
             same(ladder, post, got, (int(not look.rules), "\t".join(row) + "\n"))
 
 
+def runs(post, looks, key):
+    """Yields the first look of each unbroken run with the same key, and the run's period."""
+    firsts = [next(run) for _, run in groupby(looks, key)]
+    ends = [stamp(post, look.at) for look in firsts[1:]] + ["the trace ends"]
+    for look, end in zip(firsts, ends):
+        yield look, f"from {stamp(post, look.at)} until {end}"
+
+
 def gaps(post, looks):
-    changed = changes(looks)
-    ends = [stamp(post, look.at) for look in changed[1:]] + ["the trace ends"]
-    return [f"gap: no rule matches from {stamp(post, look.at)} until {end}"
-            for look, end in zip(changed, ends) if not look.rules]
+    flaw = Flaw(1, (), "gap at the post")
+    for look, period in runs(post, looks, rule_name):
+        if look.rules:
+            flaw = Flaw(2, (look.rules[0].line,), f"gap after {rule_name(look)}")
+        else:
+            yield Fault(f"gap: no rule matches {period}", flaw)
 
 
 def backward(post, looks):
     """Applies README.md's definition to every change of label."""
     def fault(look, verb, earlier):
-        return (f'backward: at {stamp(post, look.at)}, "{look.label}" ({rule_name(look)}) '
+        text = (f'backward: at {stamp(post, look.at)}, "{look.label}" ({rule_name(look)}) '
                 f'{verb} "{earlier.label}" ({rule_name(earlier)})')
+        return Fault(text, Flaw(3, (look.rules[0].line, earlier.rules[0].line),
+                                f"{rule_name(look)} runs backward after {rule_name(earlier)}"))
 
     seen, since_fault, previous, oldest = set(), set(), None, None
     for look in (look for look in looks if look.rules):
@@ -397,10 +413,14 @@ def backward(post, looks):
 
 
 def untrue(post, looks):
-    runs = [next(run) for _, run in groupby(looks, lambda look: (rule_name(look), look.is_untrue))]
-    ends = [stamp(post, look.at) for look in runs[1:]] + ["the trace ends"]
-    return [f'untrue: "{look.label}" ({rule_name(look)}) from {stamp(post, look.at)} until {end}'
-            for look, end in zip(runs, ends) if look.is_untrue]
+    for look, period in runs(post, looks, lambda look: (rule_name(look), look.is_untrue)):
+        if look.is_untrue:
+            yield Fault(f'untrue: "{look.label}" ({rule_name(look)}) {period}',
+                        Flaw(4, (look.rules[0].line,), f"{rule_name(look)} is untrue"))
+
+
+def faults_in(post, looks):
+    return [*gaps(post, looks), *backward(post, looks), *untrue(post, looks)]
 
 
 def unused(ladder, looks):
@@ -428,7 +448,7 @@ def check_trace(ladder, traces):
         width = 32 if post.at.microsecond else 25
         expected += [f"  {stamp(post, look.at):{width}}  {rule_name(look):8}  {look.label}"
                      for look in changes(looks)]
-        expected += [*gaps(post, looks), *backward(post, looks), *untrue(post, looks), ""]
+        expected += [*(fault.text for fault in faults_in(post, looks)), ""]
     expected += unused(ladder, [look for _, looks in traces for look in looks])
     faults = sum(line.startswith(("gap:", "backward:", "untrue:", "unused:")) for line in expected)
     expected.append(f"Traced {with_noun(len(posts), 'post')} for 1 year: "
@@ -482,8 +502,50 @@ def check_clock_change(number):
         check_trace(ladder, [from_post(post, follow(ladder, post))])
 
 
+def check_flaws(ladder, posts, *options):
+    """Compares all that `check` prints, and its exit code. `posts` has an item for each trace."""
+    traces, examples = [from_post(post, follow(ladder, post)) for post in posts], {}
+    for number, (post, looks) in enumerate(traces):
+        for fault in faults_in(post, looks):
+            examples.setdefault(fault.flaw, {}).setdefault(number, fault.text)
+
+    expected = []
+    for flaw, by_trace in sorted(examples.items()):
+        post = posts[min(by_trace)]
+        expected += [f"{flaw.name}: {len(by_trace)} of {with_noun(len(posts), 'trace')}",
+                     f"  first: {post.zone.key}, posted {stamp(post, post.at)}",
+                     f"  {by_trace[min(by_trace)]}"]
+    expected += unused(ladder, [look for _, looks in traces for look in looks])
+    flaws = len(examples) + sum(line.startswith("unused:") for line in expected)
+    expected.append(f"Checked {with_noun(len({post.at for post in posts}), 'post')} in "
+                    f"{with_noun(len({post.zone for post in posts}), 'zone')} for 1 year: "
+                    + with_noun(flaws, "flaw"))
+    same(ladder, posts, run("check", ladder.source, "--years=1", *options),
+         (int(flaws > 0), "\n".join(expected) + "\n"))
+
+
+def check_zones(number):
+    """Makes a few posts around one zone's clock change, and views them there and in other zones."""
+    name, date = CLOCK_CHANGES[number]
+    rng = random.Random(f"{os.environ.get('MODEL_SEED', 1)} zones {number}")
+    counts.cache_clear()
+    others = [other for other, _ in CLOCK_CHANGES if other != name]
+    names, week_start = [name, *rng.sample(others, number % 3)], rng.randrange(7)
+    rng.shuffle(names)
+    every = timedelta(minutes=rng.randint(200, 500))
+    start = datetime.fromisoformat(date).replace(tzinfo=timezone.utc) - every * rng.uniform(1, 3)
+    until = start + 4 * every + rng.choice([-1, 0, 1]) * MICROSECOND
+    posts = [Post(at, ZoneInfo(name), week_start)
+             for at in (start + count * every for count in range(9)) if at < until for name in names]
+    for draw_rule in [random_rule, repetitive_rule, repetitive_rule, overlapping_rule] * 5:
+        check_flaws(random_ladder(rng, week_start, draw_rule), posts,
+                    *(f"--zone={name}" for name in names), f"--from={start.isoformat()}",
+                    f"--until={until.isoformat()}", f"--every={every // timedelta(minutes=1)}")
+
+
 if __name__ == "__main__":
     for language in LANGUAGES:
         check_plurals(language)
     with ProcessPoolExecutor(4) as pool:
         list(pool.map(check_clock_change, range(2 * len(CLOCK_CHANGES))))
+        list(pool.map(check_zones, range(len(CLOCK_CHANGES))))
