@@ -48,3 +48,23 @@ code=0
 [ "$code" = 1 ]
 grep -q '"23990h" (line 1002) comes after "long ago" (line 1001)$' out
 grep -q ': 1 fault$' out
+
+# These words are untrue for half of every day of the longest trace.
+printf 'otherwise: {days}d\nmeans: calendar_days = days\n' > ladder
+"$PROGRAM" trace ladder -z UTC --years 9997 --show faults 0001-01-01T12:00:00Z | tail -n 1 > out
+grep -q ': 3,651,329 faults$' out
+
+# A check only needs the first of those periods in each trace, or this would take hours.
+code=0
+timeout 60 "$PROGRAM" check ladder -z UTC --from 2026-01-01T00:00:30Z --every 1 --years 1000 > out \
+  || code=$?
+[ "$code" = 1 ]
+grep -q '^line 1 is untrue: 525,600 of 525,600 traces$' out
+
+# There's a post on every day that leaves a year to trace.
+printf 'when calendar_days = 0: today\n' > ladder
+code=0
+"$PROGRAM" check ladder -z UTC --from 0001-01-01T00:00:00Z --until 9998-01-01T00:00:00Z \
+  --every 1440 --years 1 > out || code=$?
+[ "$code" = 1 ]
+grep -q '^gap after line 1: 3,651,329 of 3,651,329 traces$' out

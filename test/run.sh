@@ -12,9 +12,9 @@ code=0
 grep -q '	(gap)	never	no rule$' out
 
 # A failed write exits with 2, whatever faults were found.
-for command in label trace; do
+for command in "label ladder" "trace ladder" "check ladder -z UTC --every 1440 --from"; do
   code=0
-  "$PROGRAM" $command ladder 2001-01-01T00:00:00Z > /dev/full 2> error || code=$?
+  "$PROGRAM" $command 2001-01-01T00:00:00Z > /dev/full 2> error || code=$?
   [ "$code" = 2 ]
   grep -q '^ago: ' error
 done
