@@ -181,6 +181,12 @@ Proved, for every ladder that has been read, and every zone, post and instant:
   and no later than the new one.
 - Words with no count read as just the counts that are described above, whatever rules come before
   theirs.
+- The untrue periods that a trace finds hold just the instants at which the winning rule's `means`
+  fails. They're in time order, each names that rule, and none is split in two.
+- Ladders that differ only in their `means` lines give the same labels and expiries.
+- `check` traces just the posts that are described above, in each zone. It finds just the gap,
+  backward and untrue flaws that those traces show, with how many traces show each and which is the
+  first. It judges unused rules over just those traces.
 
 The proofs take the zone's offsets as given, along with the date arithmetic of Stet's libraries. They
 are about calls that return, and only the search for an expiry is proved to end. They begin with the
@@ -189,21 +195,27 @@ values that were read, and stop at the results that are printed.
 Checked each time a ladder is read, and relied on by the proofs: a wording shows only one measure, and
 a plural form either shows its count or stands for a single number.
 
+`check` gets each example by tracing that post again with `trace`'s own code, and checks each time that
+the flaw is there.
+
 Only tested:
-- Reading ladders, plural conditions and times, and passing the command line's zone and the ladder's
+- Reading ladders, plural conditions and times, and passing the command line's options and the ladder's
   settings to the proved code. Whether a ladder's plural conditions are right for its language is up
   to its author.
 - Reading the clock when there's no `--now`, printing, and the exit code.
 - That one slip is reported only once, and which earlier label or winning rule a fault names
   when several would do.
 - That a whole trace finds the same backward labels whether a rule spells out its range, or leaves an
-  end of it to the rules above.
+  end of it to the rules above. That doesn't go for `otherwise` or a rule with no count left, which
+  are never narrowed.
+- That a `means` line changes none of a trace's other faults.
+- The order of `check`'s flaws, their total, and that an example is its trace's first such fault.
 - That the English and Russian samples give a post's true age, and trace clean for a post at every hour
   of a year, in UTC and New York.
 
 test/model.py compares labels, expiries and all that `trace --show labels` prints with a slow model in
-Python, on 2,720 random ladders around eight awkward dates. It draws every measure, comparison and
-placeholder, and posts with fractions of a second, and applies the definition of a backward label to
-every change of label. It also compares the plural forms of five languages with rules written out by
-hand. It needs python3 and the system's zone files. test/large.sh runs a million posts and the longest
-traces.
+Python, on 2,720 random ladders around eight awkward dates, and all that `check` prints on 160 more. It
+draws every measure, comparison and placeholder, `means` lines, and posts with fractions of a second,
+and applies the definition of a backward label to every change of label. It also compares the plural
+forms of five languages with rules written out by hand. It needs python3 and the system's zone files.
+test/large.sh runs a million posts, the longest traces and a check of 3.6 million posts.

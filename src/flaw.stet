@@ -30,12 +30,18 @@ pub fn of_reversal(found: Reversal) -> Flaw { :backward(found.label.rule, found.
 
 pub fn find(ladder: Ladder, post: Post, stretches: [Stretch], reversals: [Reversal]) -> Set<Flaw> {
   spec end = timeline.end_of(stretches, post)
-  proved require post.at < end, is_timeline(stretches, ladder, post, end)
+  proved require is_timeline(stretches, ladder, post, end)
+  proved require timeline.has_whole_gaps(stretches)
   claim every flaw: Flaw { result.has(flaw) == flaw.is_in(ladder, post, end, reversals) }
 
   proof timeline.hold_every_instant(stretches, post.at, end)
   var flaws = Set.of(reversals.map(found => of_reversal(found)))
-  for stretch in stretches {
+  for index, stretch in stretches {
+    spec done = timeline.end_of(stretches[..index], post)
+
+    invariant every flaw: Flaw { flaws.has(flaw) == flaw.is_in(ladder, post, done, reversals) }
+
+    prove done == stretch.from
     if stretch.winner is not some(rule) {
       flaws.add(of_gap(ladder, post, stretch))
     } else if meaning.is_ever_untrue(ladder, post, stretch) {
@@ -49,7 +55,7 @@ pub fn find(ladder: Ladder, post: Post, stretches: [Stretch], reversals: [Revers
 // Whether a trace until `end`, with those backward labels, shows the flaw.
 pub spec fn Flaw.is_in(self, ladder: Ladder, post: Post, end: Int, reversals: [Reversal]) -> Bool {
   match self {
-    :gap_at_post => ladder.winner(post, post.at) is none
+    :gap_at_post => post.at < end and ladder.winner(post, post.at) is none
     :gap_after(rule) => any at: Instant {
       post.at < at < end and ladder.winner(post, at - 1) == rule and ladder.winner(post, at) is none
     }

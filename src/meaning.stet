@@ -65,6 +65,10 @@ pub fn is_ever_untrue(ladder: Ladder, post: Post, stretch: Stretch) -> Bool {
   means = ladder.rules[stretch.winner else return false].means
   var now = stretch.from
   while is_true(means, post, now) {
+    invariant stretch.has(now) and every at: Instant {
+      if stretch.from <= at < now { is_true(means, post, at) }
+    }
+
     next = same_truth_until(means, post, now)
     if next >= stretch.until { return false }
     now = next

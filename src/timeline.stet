@@ -21,9 +21,7 @@ pub fn stretches(ladder: Ladder, post: Post, end: Deadline) -> List<Stretch> {
   claim every stretch in result { never_falls(ladder, post, stretch) }
 
   // A gap is never split in two.
-  claim every i in 1..result.size {
-    result[i - 1].winner is not none or result[i].winner is not none
-  }
+  claim has_whole_gaps(result)
 
   var found = List<Stretch>(), current = step(ladder, post, post.at, end)
   while current.until < end {
@@ -59,6 +57,12 @@ pub spec fn covers(found: [Stretch], start: Int, end: Int) -> Bool {
   found[0].from == start
     and found[found.size - 1].until == end
     and every i in 1..found.size { found[i - 1].until == found[i].from }
+}
+
+pub spec fn has_whole_gaps(found: [Stretch]) -> Bool {
+  every i in 1..found.size {
+    found[i - 1].winner is not none or found[i].winner is not none
+  }
 }
 
 pub spec fn is_true_to(ladder: Ladder, post: Post, stretch: Stretch) -> Bool {
