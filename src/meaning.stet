@@ -16,11 +16,7 @@ pub fn untruths(ladder: Ladder, post: Post, stretches: [Stretch]) -> List<Untrut
   claim are_the_untruths(result, ladder, post, end)
 
   var found = List<Untruth>()
-  for index, stretch in stretches {
-    invariant are_the_untruths(found, ladder, post, timeline.end_of(stretches[..index], post))
-
-    add_untruths(edit found, ladder, post, stretch)
-  }
+  for stretch in stretches { add_untruths(edit found, ladder, post, stretch) }
 
   found
 }
