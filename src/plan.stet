@@ -17,7 +17,12 @@ pub fn Plan.post_count(self) -> Size {
   (@until - @from).ceil_div(@interval_micros())
 }
 
-pub fn Plan.trace_count(self) -> Size { @post_count() * @zones.size }
+pub fn Plan.trace_count(self) -> Size {
+  // The traces reach every zone of the last post, and go no further.
+  claim every trace: Size { (trace < result) == (@time_of(trace / @zones.size) < @until) }
+
+  @post_count() * @zones.size
+}
 
 // Traces are numbered from 0. Each post is traced in every zone before the next post is.
 pub fn Plan.post(self, ladder: Ladder, trace: Size) -> Post {
