@@ -1,9 +1,7 @@
 # Notes
 
 ## Open questions about the spec
-- **Does `check` go by post and then by zone, or the other way round?** Here each post is traced in
-  every zone before the next post is. So a flaw's example is its earliest post, and the order of the
-  zones only breaks ties. No count depends on this.
+None.
 
 ## What must always hold
 1. A label stays the same until its reported expiry.
@@ -24,6 +22,9 @@
 12. `check` reports just the flaws that tracing those posts in those zones shows, with exact counts,
     and `trace` reproduces each example.
 13. A `means` line never changes a label, an expiry or any other fault.
+14. A rounded count is never more than half a unit from the post's true age.
+15. Only a wording that asks for a rounded count gets one. Tests count whole units, and a ladder with
+    no rounded count gives every answer that it gave before there were any.
 
 ## Other rules
 - Times are kept to the microsecond, in the years 1 to 9998 in UTC. An expiry of `never` means that
@@ -55,6 +56,8 @@
   them at the time. A plural form that leaves out its count still reads as that count. A calendar
   measure is taken as a larger unit than the other one of its length, so `calendar_days` outranks
   `days`.
+- A rounded count reads as the number that's shown, since a reader can't tell that it was rounded. So
+  "2h" reads as two hours and less than three, and "100m" or "1h" after it runs backward.
 - A rule that never wins is reported with the rule that beat it first.
 - A label that comes back isn't a fault if only a gap came between. If it reads as older than the
   label that it replaces, it's only reported if it has been shown since the last backward label, so
@@ -62,8 +65,11 @@
 - When labels are compared, a month or a year has its average length.
 - The English sample counts whole months in "2 months ago", and says "a month ago" for one.
 - A bad timestamp stops `label` or `trace`. The output for the posts before it is still printed.
+- `check` traces a post in every zone before it goes on to the next post.
 - `check` refuses a zone as repeated only if its name is. Two names for one zone, such as `UTC` and
   `Etc/UTC`, count as two zones.
 - A `means` line that stands above one of its rule's plural forms is the line that's reported.
+- A rule whose plural forms show two measures between them, such as `{hours}` and `{hours.rounded}`,
+  is reported at the rule's own line.
 - A number in a ladder has at most 12 digits. A wording can't hold a literal brace or a control
   character.
