@@ -271,9 +271,11 @@ fn label_at(ladder: Ladder, rule: Size, post: Post, now: Instant) -> Label {
 fn ages(rule: Rule, above: [Rule], post: Post, now: Instant) -> Ages {
   claim never panics
 
-  // "2 days ago" reads as two days and less than three, and a count of 0 as no time at all.
-  claim if rule.wording.measure is some(measure) {
-    count = post.count(measure, now)
+  // "2 days ago" reads as two days and less than three, and a count of 0 as no time at all. A
+  // reader can't tell whether the count was rounded.
+  claim if rule.wording.counter is some(counter) {
+    count = counter.count(post, now)
+    measure = counter.measure
     result.from is some(from)
       and from == count * measure.seconds_long
       and result.below is some(below)
@@ -282,8 +284,9 @@ fn ages(rule: Rule, above: [Rule], post: Post, now: Instant) -> Ages {
     result == ages_by_tests(rule, above)
   }
 
-  measure = rule.wording.measure else return ages_by_tests(rule, above)
-  count = i128(post.count(measure, now))
+  counter = rule.wording.counter else return ages_by_tests(rule, above)
+  count = i128(counter.count(post, now))
+  measure = counter.measure
 
   // "0 months ago" reads as no time at all, and not as anything up to a month.
   if count == 0 { return Ages { from: 0, below: 1 } }

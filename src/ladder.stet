@@ -107,12 +107,12 @@ pub fn Ladder.winner(self, post: Post, now: Instant) -> Size? {
 
 // The count that the rule's wording shows, which is 0 if it shows none.
 pub fn Rule.shown_count(self, post: Post, now: Instant) -> Count {
-  // Wherever the words name a measure, the number that stands there is that measure's count.
+  // Wherever the words name a count, whole or rounded, that's the number that stands there.
   claim every piece in @wording.pieces_for(result) {
-    if piece is :count(measure) { result == post.count(measure, now) }
+    if piece is :count(counter) { result == counter.count(post, now) }
   }
 
-  if @wording.measure is some(measure) { post.count(measure, now) } else { 0 }
+  if @wording.counter is some(counter) { counter.count(post, now) } else { 0 }
 }
 
 pub fn Rule.label(self, post: Post, now: Instant) -> Text {
@@ -224,5 +224,6 @@ pub fn Rule.same_count_until(self, post: Post, now: Instant) -> Deadline {
     if now <= later < result { @shown_count(post, later) == @shown_count(post, now) }
   }
 
-  post.same_count_until(@wording.measure else return end_of_time, now)
+  counter = @wording.counter else return end_of_time
+  counter.same_count_until(post, now)
 }

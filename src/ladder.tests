@@ -1,16 +1,21 @@
+import ./counter { Counter }
 import ./helpers { instant, zone_named }
 
 fn fixed(test: Test, words: Str) -> Rule {
-  Rule { line: 1, tests: [test], wording: Wording { measure: none, other: [:literal(words)] } }
+  Rule { line: 1, tests: [test], wording: Wording { counter: none, other: [:literal(words)] } }
 }
 
 const yesterday: Rule = fixed(Test { measure: :calendar_days, from: 1, below: 2 }, "yesterday")
 
-const hours_ago: Rule = Rule {
-  line: 1,
-  tests: [Test { measure: :hours, below: 24 }],
-  wording: Wording { measure: :hours, other: [:count(:hours), :literal("h")] },
+fn first_day_in(counter: Counter, unit: Str) -> Rule {
+  Rule {
+    line: 1,
+    tests: [Test { measure: :hours, below: 24 }],
+    wording: Wording { counter, other: [:count(counter), :literal(unit)] },
+  }
 }
+
+const hours_ago: Rule = first_day_in(Counter { measure: :hours }, "h")
 
 // Follows a post from one expiry to the next, and lists each label with the instant that it begins.
 fn history(take rules: List<Rule>, zone_name: Str, posted: Str, limit: Int = 9) -> List<Text> {
@@ -65,6 +70,17 @@ test "a label doesn't expire when another rule takes over with the same words" {
   ]
   expect history(rules, "UTC", "2026-01-01T00:00:00.25Z")
     == ["2026-01-01T00:00:00.250+00:00 new", "2026-01-01T02:00:00.250+00:00 gap"]
+}
+
+test "a rounded label expires at the half, while its rule's test counts whole units" {
+  rule = first_day_in(Counter { measure: :hours, is_rounded: true }, "h")
+  labels = history([rule], "UTC", "2026-01-01T00:00:00Z", limit: 99)
+  expect labels[..3] == [
+    "2026-01-01T00:00:00+00:00 0h",
+    "2026-01-01T00:30:00+00:00 1h",
+    "2026-01-01T01:30:00+00:00 2h",
+  ]
+  expect labels[24..] == ["2026-01-01T23:30:00+00:00 24h", "2026-01-02T00:00:00+00:00 gap"]
 }
 
 test "an empty ladder is one endless gap" {

@@ -1,5 +1,6 @@
 // Reads a ladder from its file, whose every line is `head: body`. README.md describes the format.
 import scan { Scanner }
+import ./counter { Counter }
 import ./ladder { Comparison, Ladder, Rule, Test }
 import ./meaning { Assertion }
 import ./plural { Category, Condition }
@@ -207,7 +208,7 @@ fn read_comparison(edit scanner: Scanner) -> Comparison {
 
 fn Parser.plain_wording(self, text: Str) -> Wording {
   pieces = @read_pieces(text)
-  Wording { measure: shown_measure(pieces), other: pieces }
+  Wording { counter: shown_counter(pieces), other: pieces }
 }
 
 fn Parser.plural_wording(self, lines: [Line]) -> Wording {
@@ -220,7 +221,7 @@ fn Parser.plural_wording(self, lines: [Line]) -> Wording {
 
   forms = @forms_of(written)
   other = written.get(:other) else fail missing_form(:other)
-  Wording { measure: shown_measure(forms.flat_map(form => form.pieces) + other), forms, other }
+  Wording { counter: shown_counter(forms.flat_map(form => form.pieces) + other), forms, other }
 }
 
 fn Parser.forms_of(self, written: Map<Category, List<Piece>>) -> List<Form> {
@@ -252,22 +253,24 @@ fn Parser.read_form(self, category: Category, text: Str) -> List<Piece> {
   // Russian's "one" also takes 21, so "a minute ago" would be wrong there. This also keeps the
   // search for an expiry short, since a label can't outlast many counts.
   pieces = @read_pieces(text)
-  if shown_measure(pieces) is none and condition?.single_number() is none {
+  if shown_counter(pieces) is none and condition?.single_number() is none {
     fail Mistake { message: "this form must show its count, since it stands for several numbers" }
   }
 
   pieces
 }
 
-fn shown_measure(pieces: [Piece]) -> Measure? {
-  var shown: Measure? = none
+fn shown_counter(pieces: [Piece]) -> Counter? {
+  var shown: Counter? = none
   for piece in pieces {
-    :count(measure) = piece else continue
-    if shown is some(other) and other != measure {
-      fail Mistake { message: "a rule can't show both {other.name} and {measure.name}" }
+    :count(counter) = piece else continue
+    if shown is some(other) and other != counter {
+      fail Mistake {
+        message: "a rule can't show both {other.measure.name} and {counter.measure.name}",
+      }
     }
 
-    shown = measure
+    shown = counter
   }
 
   shown
@@ -286,7 +289,8 @@ fn Parser.read_pieces(self, text: Str) -> List<Piece> {
 }
 
 fn Parser.piece_named(self, name: Str) -> Piece {
-  part = name.strip_prefix("posted.") else return :count(syntax.measure_named(name))
+  part =
+    name.strip_prefix("posted.") else return :count(Counter { measure: syntax.measure_named(name) })
   match part {
     "time" => :posted_time
     "weekday" => :posted_weekday(@weekday_names else fail missing_setting("weekday names"))

@@ -15,17 +15,18 @@ test "a ladder keeps its rules in order, with their lines" {
   ladder = parse(
     "\u{FEFF}# note\r\nweek starts: Sunday\r\n\r\nwhen days<2: at 9:00 #1\r\notherwise: \{weeks}w"
   )
+  weeks = Counter { measure: :weeks }
   expect ladder.week_start == :sunday
   expect ladder.rules == [
     Rule {
       line: 4,
       tests: [Test { measure: :days, below: 2 }],
-      wording: Wording { measure: none, other: [:literal("at 9:00 #1")] },
+      wording: Wording { counter: none, other: [:literal("at 9:00 #1")] },
     },
     Rule {
       line: 5,
       tests: [],
-      wording: Wording { measure: :weeks, other: [:count(:weeks), :literal("w")] },
+      wording: Wording { counter: weeks, other: [:count(weeks), :literal("w")] },
     },
   ]
   expect parse("").week_start == :monday

@@ -1,7 +1,8 @@
 // Finds where a post's timeline shows the same words again.
 import ./clock { Instant }
+import ./counter { Counter }
 import ./ladder { Ladder, Rule }
-import ./post { Count, Measure, Post }
+import ./post { Count, Post }
 import ./timeline { Stretch, is_timeline, is_turn }
 
 // The words of the post's label at an instant, or none in a gap.
@@ -207,20 +208,20 @@ fn first_shown(ladder: Ladder, post: Post, stretch: Stretch, text: Str) -> Insta
     if stretch.has(at) { words_at(ladder, post, at) == some(rule.words(post, at)) }
   }
 
-  measure = rule.wording.measure
+  counter = rule.wording.counter
     else return if rule.label(post, stretch.from) == text { stretch.from } else { none }
   counts = rule.wording.possible_counts(text)
   var first: Instant? = none
   for index, count in counts {
     invariant every at: Instant {
       if stretch.has(at) and says(ladder, post, at, text) {
-        is_by(first, at) or counts[index..].has(post.count(measure, at))
+        is_by(first, at) or counts[index..].has(counter.count(post, at))
       }
     }
 
-    at = first_reaching(post, measure, count, stretch) else continue
+    at = first_reaching(post, counter, count, stretch) else continue
     prove every later: Instant {
-      if stretch.has(later) and post.count(measure, later) == count {
+      if stretch.has(later) and counter.count(post, later) == count {
         rule.shown_count(post, at) == rule.shown_count(post, later)
       }
     }
@@ -231,19 +232,19 @@ fn first_shown(ladder: Ladder, post: Post, stretch: Stretch, text: Str) -> Insta
   first
 }
 
-// Returns the stretch's first instant at which the measure is at least `count`.
-fn first_reaching(post: Post, measure: Measure, count: Count, stretch: Stretch) -> Instant? {
+// Returns the stretch's first instant at which the counter is at least `count`.
+fn first_reaching(post: Post, counter: Counter, count: Count, stretch: Stretch) -> Instant? {
   claim if result is some(at) {
-    stretch.from <= at < stretch.until and post.count(measure, at) >= count
+    stretch.from <= at < stretch.until and counter.count(post, at) >= count
   }
 
   claim every at: Instant {
-    if stretch.from <= at < (result else stretch.until) { post.count(measure, at) < count }
+    if stretch.from <= at < (result else stretch.until) { counter.count(post, at) < count }
   }
 
   var now = stretch.from
-  while post.count(measure, now) < count {
-    next = post.same_side_until(measure, count, now)
+  while counter.count(post, now) < count {
+    next = counter.same_side_until(post, count, now)
     if next >= stretch.until { return none }
     now = next
   }

@@ -92,7 +92,7 @@ fn step(ladder: Ladder, post: Post, from: Instant, end: Deadline) -> Stretch {
 
   // An elapsed count only rises, so years of seconds take one step. A calendar count falls if the
   // clocks go back over midnight.
-  if winner is some(index) and ladder.rules[index].wording.measure?.is_elapsed == false {
+  if winner is some(index) and ladder.rules[index].wording.counter?.measure.is_elapsed == false {
     until = min(until, ladder.rules[index].same_count_until(post, from))
   }
 

@@ -1,7 +1,8 @@
 // What a rule says.
 import zone { LocalTime }
+import ./counter { Counter }
 import ./plural { Condition }
-import ./post { Count, Measure }
+import ./post { Count }
 
 part proofs/wording
 
@@ -10,7 +11,7 @@ pub type MonthNames = List<Text> where it.size == 12
 
 pub type Piece =
   | literal(Text)
-  | count(Measure)
+  | count(Counter)
   | posted_time
   | posted_weekday(WeekdayNames)
   | posted_day
@@ -21,17 +22,17 @@ pub type Piece =
 pub data Form { condition: Condition, pieces: List<Piece> }
   where shows_count(pieces) or condition.single_number() is not none
 
-// A count takes the first form whose condition holds, or else `other`. `measure` is the one whose
+// A count takes the first form whose condition holds, or else `other`. `counter` is the one whose
 // count the wording shows, if it shows one.
-pub data Wording { measure: Measure?, forms: List<Form> = [], other: List<Piece> }
-  where shows_only(other, measure)
-    and forms.all(form => shows_only(form.pieces, measure))
-    and (measure is none or shows_count(other))
+pub data Wording { counter: Counter?, forms: List<Form> = [], other: List<Piece> }
+  where shows_only(other, counter)
+    and forms.all(form => shows_only(form.pieces, counter))
+    and (counter is none or shows_count(other))
 
 fn shows_count(pieces: [Piece]) -> Bool { pieces.any(piece => piece is :count(_)) }
 
-fn shows_only(pieces: [Piece], measure: Measure?) -> Bool {
-  pieces.all(piece => piece is not :count(shown) or measure == shown)
+fn shows_only(pieces: [Piece], counter: Counter?) -> Bool {
+  pieces.all(piece => piece is not :count(shown) or counter == shown)
 }
 
 pub fn Wording.pieces_for(self, count: Count) -> [Piece] {
@@ -95,7 +96,7 @@ pub fn Wording.may_repeat(self, least: Count, posted: LocalTime) -> Bool {
     counts_differ(@pieces_for(count), count, greater, posted)
   }
 
-  @measure is none or @has_lookalike_forms(least, @outlines(posted))
+  @counter is none or @has_lookalike_forms(least, @outlines(posted))
 }
 
 // Whether two forms have the same outline, unless they're written alike and show their count.
@@ -154,7 +155,7 @@ fn is_in_number(byte: u8) -> Bool { byte is '0'..='9' | '-' }
 // Returns every count that could be worded as `text`, and maybe some others.
 pub fn Wording.possible_counts(self, text: Str) -> List<Count> {
   claim every count: Count, posted: LocalTime {
-    if @measure is not none and spelled(@pieces_for(count), count, posted) == text {
+    if @counter is not none and spelled(@pieces_for(count), count, posted) == text {
       result.has(count)
     }
   } by {

@@ -63,7 +63,7 @@ proof fn ages_with_its_count(
   claim has_aged(ladder, post, earlier, later)
 
   prove ages_at(ladder, post, later) == ages(rule, above, post, later)
-  if rule.wording.measure is none
+  if rule.wording.counter is none
       and rule.tests.max_by(test => Int(test.measure)) is some(largest) {
     // The words read as some age, and so not as younger than themselves.
     spec left = narrowing.counts_left(largest.measure, rule, above)
