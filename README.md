@@ -53,6 +53,7 @@ an earlier `--now`:
 
 A label runs backward if it comes back after another replaced it, or if it reads as younger than an
 earlier one. "2 days ago" reads as two days and less than three, and a count of 0 as no time at all.
+That goes for a rounded count too, since a reader can't tell that it was rounded.
 
 Words with no count go by their rule's tests in its largest measure. Take the counts from 0 up that
 those allow, and remove each that passes an earlier rule which tests that measure and no other. The
@@ -126,6 +127,19 @@ The first rule whose tests all pass wins. A test compares a measure with a whole
 
 A wording can show one measure, as in `{hours}`, and when the post was made on the viewer's clock:
 `{posted.time}` (as in 23:30), `{posted.weekday}`, `{posted.day}`, `{posted.month}` and `{posted.year}`.
+
+`{seconds.rounded}`, `{minutes.rounded}`, `{hours.rounded}`, `{days.rounded}` and `{weeks.rounded}` show
+the elapsed time rounded to the nearest whole number, and the plural form goes by that number.
+
+    when minutes < 45: just now
+    when hours < 22:
+      one: an hour ago
+      other: {hours.rounded} hours ago
+
+An exact half goes to the greater number, so 90 minutes is 2 hours. For a post from the future, 90
+minutes ahead is -1, and 30 minutes ahead is 0. No other measure can be rounded, and tests on `when` and
+`means` lines always count whole units. `{hours}` and `{hours.rounded}` are two measures, so one rule
+can't show both, even in different plural forms.
 
 | Setting | Value |
 |-|-|

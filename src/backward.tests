@@ -191,3 +191,20 @@ test "neither the order of the rules nor a rounder label is a fault" {
   expect reversals(rounder, "UTC", "2026-01-01T01:00:00Z") == []
   expect reversals([each(samples.english, samples.russian)]) == []
 }
+
+test "a rounded count reads as the number that's shown" {
+  rounded = `when minutes < 100: {hours.rounded}h`
+  expect reversals([rounded, `otherwise: {hours} hours`]) == ["2h, 1 hours: reads_younger"]
+  expect reversals([rounded, `otherwise: {minutes}m`]) == ["2h, 100m: reads_younger"]
+  expect reversals([`when minutes < 120: {hours.rounded}h`, `otherwise: {minutes}m`]) == []
+
+  hours = `otherwise: {hours.rounded}h`
+  expect reversals([`when minutes < 29: {minutes}m`, hours]) == ["28m, 0h: reads_younger"]
+  expect reversals(["when minutes < {each(30, 45, 100)}: \{minutes}m", hours]) == []
+}
+
+test "a count comes back even if only rounding reached it" {
+  expect reversals([`when hours < 5: {hours.rounded}h`, "when hours < 9: a while", "otherwise: 5h"])
+    == ["a while, 5h: comes_back"]
+  expect reversals(["when hours < 1: 3h", `otherwise: {hours.rounded}h`]) == ["2h, 3h: comes_back"]
+}

@@ -6,6 +6,9 @@ import ./post { Count, Measure, Post, Threshold }
 pub data Counter { measure: Measure, is_rounded: Bool = false }
   where measure.is_elapsed or not is_rounded
 
+// As a ladder's file writes it.
+pub fn Counter.name(self) -> Text { "{@measure.name}{if @is_rounded { ".rounded" } else { "" }}" }
+
 pub fn Counter.count(self, post: Post, now: Instant) -> Count {
   claim if @is_rounded {
     is_nearest(result, @measure, now - post.at)

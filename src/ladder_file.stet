@@ -192,6 +192,10 @@ fn is_at_equation(take scanner: Scanner) -> Bool {
 fn read_measure(edit scanner: Scanner) -> Measure {
   name = scanner.eat_word(name_chars)
   if name.is_empty() { fail expected("a measure", edit scanner) }
+  if scanner.eat_keyword(".rounded", name_chars) {
+    fail Mistake { message: "a test counts whole units: only a wording can round" }
+  }
+
   syntax.measure_named(name)
 }
 
@@ -265,9 +269,7 @@ fn shown_counter(pieces: [Piece]) -> Counter? {
   for piece in pieces {
     :count(counter) = piece else continue
     if shown is some(other) and other != counter {
-      fail Mistake {
-        message: "a rule can't show both {other.measure.name} and {counter.measure.name}",
-      }
+      fail Mistake { message: "a rule can't show both {other.name()} and {counter.name()}" }
     }
 
     shown = counter
@@ -289,8 +291,7 @@ fn Parser.read_pieces(self, text: Str) -> List<Piece> {
 }
 
 fn Parser.piece_named(self, name: Str) -> Piece {
-  part =
-    name.strip_prefix("posted.") else return :count(Counter { measure: syntax.measure_named(name) })
+  part = name.strip_prefix("posted.") else return :count(counter_named(name))
   match part {
     "time" => :posted_time
     "weekday" => :posted_weekday(@weekday_names else fail missing_setting("weekday names"))
@@ -299,6 +300,16 @@ fn Parser.piece_named(self, name: Str) -> Piece {
     "year" => :posted_year
     else => fail Mistake { message: "expected time, weekday, day, month or year after \"posted.\"" }
   }
+}
+
+fn counter_named(name: Str) -> Counter {
+  unit = name.strip_suffix(".rounded") else return Counter { measure: syntax.measure_named(name) }
+  measure = syntax.measure_named(unit)
+  if not measure.is_elapsed {
+    fail Mistake { message: "only seconds, minutes, hours, days and weeks can be rounded" }
+  }
+
+  Counter { measure, is_rounded: true }
 }
 
 fn missing_setting(name: Str) -> Mistake { Mistake { message: "there's no \"{name}\" setting" } }

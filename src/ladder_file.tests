@@ -173,6 +173,39 @@ test "only a means line compares measures, by = alone, and only those of a day o
     == if is_short { "2: only measures of a day or longer can be equated" } else { "no mistake" }
 }
 
+test "only elapsed time can be rounded" {
+  measure = each(Measure.all)
+  source = "otherwise: \{{measure.name}.rounded}"
+  if measure is :seconds | :minutes | :hours | :days | :weeks {
+    expect parse(source).rules[0].wording.counter == Counter { measure, is_rounded: true }
+  } else {
+    refusal = "only seconds, minutes, hours, days and weeks can be rounded"
+    expect mistake_in(source) == "1: {refusal}"
+    expect mistake_in_forms([`one: {days}`, "other: \{{measure.name}.rounded}"]) == "4: {refusal}"
+  }
+}
+
+test "a misspelled rounded count is refused" {
+  name = each("hour.rounded", "hours.round", "hours.rounded.rounded", ".rounded", "hours .rounded")
+  expect mistake_in("otherwise: \{{name}}").contains("isn't a measure")
+}
+
+test "a test can't round" {
+  refusal = "a test counts whole units: only a wording can round"
+  test = each("hours.rounded < 2", "days = 1 and months.rounded = 0")
+  expect mistake_in("when {test}: x") == "1: {refusal}"
+  expect mistake_in_means(each(test, "days.rounded = calendar_days", "days = days.rounded"))
+    == "2: {refusal}"
+}
+
+test "a whole count and a rounded one are two measures" {
+  expect mistake_in_forms([`one: {hours}`, `other: {hours.rounded}`])
+    == "2: a rule can't show both hours and hours.rounded"
+  expect mistake_in(`otherwise: {days.rounded} {hours.rounded}`)
+    == "1: a rule can't show both days.rounded and hours.rounded"
+  expect mistake_in(`otherwise: {hours.rounded} {hours.rounded}`) == "no mistake"
+}
+
 test "a damaged ladder is refused or else works" (
   position: u16,
   new_byte: u8?,

@@ -657,3 +657,150 @@ test "check needs --from, takes no posts, and keeps its numbers in range" with s
     expect refused.exit_code == 2 and refused.stdout == ""
   })
 }
+
+fn label_of(ladder: Str, options: Str) -> CommandResult {
+  write_file("a.ladder", ladder)
+  run_command("label a.ladder {options}")
+}
+
+test "a wording rounds to the nearest unit, while its rule's test counts whole ones"
+    with scenarios {
+  ladder = """
+    plural one: n = 1
+    when minutes < 45: just now
+    when hours < 2:
+      one: an hour ago
+      other: \{hours.rounded} hours ago
+    otherwise: earlier
+    """
+  viewer = "--zone UTC --now 2026-01-10T12:00:00Z"
+  posts = "2026-01-10T11:20:00Z 2026-01-10T10:30:00Z 2026-01-10T10:01:00Z 2026-01-10T10:00:00Z"
+  rows = """
+    2026-01-10T11:20:00+00:00\tjust now\t2026-01-10T12:05:00+00:00\tline 2
+    2026-01-10T10:30:00+00:00\t2 hours ago\t2026-01-10T12:30:00+00:00\tline 3
+    2026-01-10T10:01:00+00:00\t2 hours ago\t2026-01-10T12:01:00+00:00\tline 3
+    2026-01-10T10:00:00+00:00\tearlier\tnever\tline 6
+
+    """
+  with_tool(() => {
+    expect label_of(ladder, "{viewer} {posts}") == CommandResult { stdout: rows }
+  })
+}
+
+test "the plural form goes by the rounded count" with scenarios {
+  ladder = """
+    plural one: n % 10 = 1 and n % 100 != 11
+    plural few: n % 10 = 2..4 and n % 100 != 12..14
+    when hours < 510:
+      one: \{days.rounded} день назад
+      few: \{days.rounded} дня назад
+      other: \{days.rounded} дней назад
+    otherwise: давно
+    """
+  viewer = "--zone Europe/Moscow --now 2026-01-22T12:00:00+03:00"
+  posts = "2026-01-01T09:00:00+03:00"
+  rows = """
+    2026-01-01T09:00:00+03:00\t21 день назад\t2026-01-22T15:00:00+03:00\tline 3
+
+    """
+  with_tool(() => {
+    expect label_of(ladder, "{viewer} {posts}") == CommandResult { stdout: rows }
+  })
+}
+
+test "a ladder may round in some rules and not in others" with scenarios {
+  ladder = """
+    when seconds < 2: \{seconds.rounded}s
+    when minutes < 2: \{minutes.rounded}m
+    when days < 7: \{days}d
+    when weeks < 2: \{weeks.rounded}w
+    otherwise: long ago
+    """
+  viewer = "--zone America/New_York --now 2026-03-12T12:00:00-04:00"
+  posts = "2026-03-12T11:58:20-04:00 2026-03-10T13:00:00-04:00 2026-03-01T23:00:00-05:00"
+  rows = """
+    2026-03-12T11:58:20-04:00\t2m\t2026-03-12T12:00:20-04:00\tline 2
+    2026-03-10T13:00:00-04:00\t1d\t2026-03-12T13:00:00-04:00\tline 3
+    2026-03-01T23:00:00-05:00\t2w\t2026-03-16T00:00:00-04:00\tline 4
+
+    """
+  with_tool(() => {
+    expect label_of(ladder, "{viewer} {posts}") == CommandResult { stdout: rows }
+  })
+}
+
+test "a half goes to the greater number for a post from the future" with scenarios {
+  ladder = """
+    when minutes < -80: \{hours.rounded}h
+    when minutes < -30: soon
+    when seconds < 0: \{hours.rounded}h
+    otherwise: posted
+    """
+  viewer = "--zone UTC --now 2026-01-10T12:00:00Z"
+  posts = "2026-01-10T13:30:00Z 2026-01-10T12:30:00Z"
+  rows = """
+    2026-01-10T13:30:00+00:00\t-1h\t2026-01-10T12:10:00+00:00\tline 1
+    2026-01-10T12:30:00+00:00\t0h\t2026-01-10T12:30:00+00:00\tline 3
+
+    """
+  with_tool(() => {
+    expect label_of(ladder, "{viewer} {posts}") == CommandResult { stdout: rows }
+  })
+}
+
+test "trace follows rounded counts" with scenarios {
+  ladder = """
+    when minutes < 45: \{minutes}m
+    when hours < 22: \{hours.rounded}h
+    when days < 26: \{days.rounded}d
+    otherwise: earlier
+    """
+  output = """
+    Posted 2026-01-10T12:00:00+00:00, traced until 2027-01-10T12:00:00+00:00
+      2026-01-10T12:00:00+00:00  line 1    0m ... 44m
+      2026-01-10T12:45:00+00:00  line 2    1h ... 22h
+      2026-01-11T10:00:00+00:00  line 3    1d ... 26d
+      2026-02-05T12:00:00+00:00  line 4    earlier
+
+    Traced 1 post for 1 year: 0 faults
+
+    """
+  with_tool(() => {
+    write_file("a.ladder", ladder)
+    expect run_command("trace a.ladder --zone UTC --years 1 2026-01-10T12:00:00Z")
+      == CommandResult { stdout: output }
+  })
+}
+
+test "check finds a whole count that runs backward after a rounded one" with scenarios {
+  ladder = """
+    when calendar_days = 0: \{hours.rounded}h
+    otherwise: \{hours}h
+    """
+  posts = "--from 2026-01-01T22:00:00Z --until 2026-01-01T23:00:00Z --every 20 --years 1"
+  output = """
+    line 2 runs backward after line 1: 1 of 3 traces
+      first: UTC, posted 2026-01-01T22:20:00+00:00
+      backward: at 2026-01-02T00:00:00+00:00, "1h" (line 2) comes after "2h" (line 1)
+    Checked 3 posts in 1 zone for 1 year: 1 flaw
+
+    """
+  with_tool(() => {
+    expect check_of(ladder, "-z UTC {posts}") == CommandResult { exit_code: 1, stdout: output }
+  })
+}
+
+test "a count that can't be rounded is bad input, reported with its line" with scenarios {
+  options = "--zone UTC --now 2026-01-10T12:00:00Z 2026-01-10T11:00:00Z"
+  calendar = "when days < 30: recently\notherwise: \{months.rounded} months ago\n"
+  in_a_test = "when minutes < 1: now\nwhen hours.rounded < 2: an hour ago\notherwise: earlier\n"
+  both = "when minutes < 1: now\notherwise: \{hours.rounded}h (\{hours} whole)\n"
+  with_tool(() => {
+    expect label_of(calendar, options)
+      == refusal("a.ladder:2: only seconds, minutes, hours, days and weeks can be rounded")
+    expect label_of(in_a_test, options)
+      == refusal("a.ladder:2: a test counts whole units: only a wording can round")
+    expect label_of(both, options)
+      == refusal("a.ladder:2: a rule can't show both hours.rounded and hours")
+  })
+}
