@@ -28,6 +28,7 @@ CLOCK_CHANGES = [
 WEEKDAYS = "monday tuesday wednesday thursday friday saturday sunday".split()
 MONTHS = "jan feb mar apr may jun jul aug sep oct nov dec".split()
 ELAPSED = {unit: timedelta(**{unit: 1}) for unit in "seconds minutes hours days weeks".split()}
+ROUNDED = {f"{unit}.rounded": unit for unit in ELAPSED}
 DAY = 86_400
 YEAR = (400 * 365 + 97) * DAY // 400
 
@@ -103,8 +104,8 @@ Test = namedtuple("Test", "text measure first last")
 
 Equation = namedtuple("Equation", "text one other")
 
-# `forms` has the words for each plural form, or just for "other". `shown` is a measure, or None.
-# `means` has Tests and Equations.
+# `forms` has the words for each plural form, or just for "other". `shown` is a measure, a name in
+# ROUNDED or None. `means` has Tests and Equations.
 Rule = namedtuple("Rule", "line tests shown forms means", defaults=[()])
 Ladder = namedtuple("Ladder", "source language rules")
 Post = namedtuple("Post", "at zone week_start")
@@ -118,6 +119,12 @@ Reading = namedtuple("Reading", "youngest limit")
 # A line that `trace` prints, and the flaw that `check` counts it under. Flaws sort as they're listed.
 Fault = namedtuple("Fault", "text flaw")
 Flaw = namedtuple("Flaw", "kind lines name")
+
+
+def nearest(elapsed, unit):
+    """An exact half goes to the greater number."""
+    below = elapsed // unit
+    return min(below + 1, below, key=lambda count: abs(count * unit - elapsed))
 
 
 @cache
@@ -172,7 +179,7 @@ def counts_left(tests, taken):
 
 def reading_of(ladder, rule, age):
     if rule.shown:
-        count, length = age[rule.shown], LENGTHS[rule.shown]
+        count, length = age[rule.shown], LENGTHS[ROUNDED.get(rule.shown, rule.shown)]
         return Reading(count * length, (count + 1) * length) if count else Reading(0, 1)
 
     largest = max((test.measure for test in rule.tests), key=list(LENGTHS).index, default="seconds")
@@ -217,17 +224,21 @@ def follow(ladder, post):
             elif test.measure in ELAPSED:
                 instants.update(post.at + count * ELAPSED[test.measure]
                                 for count in (test.first, test.last + 1) if abs(count) < 1e9)
-        if rule.shown in ELAPSED:
-            unit, own = ELAPSED[rule.shown], [t for t in rule.tests if t.measure == rule.shown]
+        if (shown := ROUNDED.get(rule.shown, rule.shown)) in ELAPSED:
+            unit, own = ELAPSED[shown], [t for t in rule.tests if t.measure == shown]
             first = max([(start - post.at) // unit] + [test.first for test in own])
             last = min([(end - post.at) // unit] + [test.last for test in own])
             instants.update(post.at + count * unit for count in range(first, last + 1))
+            if rule.shown in ROUNDED:
+                instants.update(post.at + count * unit + unit / 2 for count in range(first, last + 1))
 
     looks = []
     for now in sorted(now for now in instants if start <= now < end):
         age = counts(post, now)
         rules = [rule for rule in ladder.rules if all(holds(test, age) for test in rule.tests)]
         if rules:
+            if (shown := rules[0].shown) in ROUNDED:
+                age = {**age, shown: nearest(now - post.at, ELAPSED[ROUNDED[shown]])}
             label = label_of(ladder, rules[0], post, age)
             is_untrue = not all(holds(test, age) for test in rules[0].means)
             looks.append(Look(now, rules, label, reading_of(ladder, rules[0], age), is_untrue))
@@ -298,6 +309,19 @@ def overlapping_rule(rng, language, line):
     tests = [random_test(rng, measure) for measure in measures]
     shown = rng.choice([None, None, None, "hours"])
     return Rule(line, tests, shown, {"other": "{hours}h" if shown else rng.choice("abcdef")})
+
+
+def rounding(draw_rule):
+    """Draws the same kind of rule, but rounds most of the counts that can be."""
+    def draw(rng, language, line):
+        rule = draw_rule(rng, language, line)
+        if rule.shown not in ELAPSED or rng.random() < 0.3:
+            return rule
+        shown = f"{rule.shown}.rounded"
+        return rule._replace(shown=shown, forms={form: words.replace(rule.shown, shown)
+                                                 for form, words in rule.forms.items()})
+
+    return draw
 
 
 def random_means(rng):
@@ -489,17 +513,24 @@ def check_clock_change(number):
     nudges = [0, rng.choice([-1, 1, 250_000]), rng.randrange(1_800_000_000)]
     posts = [Post(change - timedelta(minutes=30 * rng.randrange(48), microseconds=nudge),
                   zone, week_start) for nudge in nudges]
-    for _ in range(30):
-        ladder, traces = random_ladder(rng, week_start, random_rule), []
+
+    def check_labels_and_trace(draw_rule):
+        ladder, traces = random_ladder(rng, week_start, draw_rule), []
         for post in rng.sample(posts, rng.choice([1, 1, 2, 3])):
             looks = follow(ladder, post)
             check_labels(rng, ladder, post, looks)
             traces.append(from_post(post, looks))
         check_trace(ladder, traces)
 
+    for _ in range(30):
+        check_labels_and_trace(random_rule)
+
     for draw_rule in [repetitive_rule] * 100 + [overlapping_rule] * 40:
         ladder, post = random_ladder(rng, week_start, draw_rule), rng.choice(posts)
         check_trace(ladder, [from_post(post, follow(ladder, post))])
+
+    for draw_rule in [random_rule] * 12 + [repetitive_rule] * 25 + [overlapping_rule] * 3:
+        check_labels_and_trace(rounding(draw_rule))
 
 
 def check_flaws(ladder, posts, *options):
@@ -537,7 +568,8 @@ def check_zones(number):
     until = start + 4 * every + rng.choice([-1, 0, 1]) * MICROSECOND
     posts = [Post(at, ZoneInfo(name), week_start)
              for at in (start + count * every for count in range(9)) if at < until for name in names]
-    for draw_rule in [random_rule, repetitive_rule, repetitive_rule, overlapping_rule] * 5:
+    kinds = [random_rule, repetitive_rule, repetitive_rule, overlapping_rule]
+    for draw_rule in kinds * 5 + [rounding(kind) for kind in kinds]:
         check_flaws(random_ladder(rng, week_start, draw_rule), posts,
                     *(f"--zone={name}" for name in names), f"--from={start.isoformat()}",
                     f"--until={until.isoformat()}", f"--every={every // timedelta(minutes=1)}")
