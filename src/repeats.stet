@@ -129,9 +129,10 @@ fn first_shared(ladder: Ladder, post: Post, stretch: Stretch, other: Stretch) ->
 
   if not rule.wording.may_match(other_rule.wording, post.local_time()) { return none }
 
-  // A wording that was only interrupted has counted on, so it can only meet a lookalike form.
-  has_counted_on = rule.wording == other_rule.wording
-    and rule.shown_count(post, other.until - 1) < rule.shown_count(post, stretch.from)
+  // A wording that was only interrupted, or that began or ceased to round, has counted on, so it
+  // can only meet a lookalike form.
+  has_counted_on = rule.wording.is_written_like(other_rule.wording)
+    and other_rule.shown_count(post, other.until - 1) < rule.shown_count(post, stretch.from)
 
   if not has_counted_on and rise(rule, post, stretch) <= rise(other_rule, post, other) {
     var now = stretch.from
@@ -153,7 +154,8 @@ fn first_shared(ladder: Ladder, post: Post, stretch: Stretch, other: Stretch) ->
       }
     }
 
-    if has_counted_on and not may_repeat(rule, post, now) {
+    least = other_rule.shown_count(post, now)
+    if has_counted_on and not rule.wording.may_repeat(least, post.local_time()) {
       prove every earlier: Instant, at: Instant {
         if now <= earlier < other.until and stretch.has(at) {
           not is_same_label(ladder, post, earlier, at)
@@ -162,11 +164,10 @@ fn first_shared(ladder: Ladder, post: Post, stretch: Stretch, other: Stretch) ->
         if now <= earlier < other.until and stretch.has(at) {
           prove other_rule.shown_count(post, earlier)
             <= other_rule.shown_count(post, other.until - 1)
-          prove rule.shown_count(post, now)
-            <= rule.shown_count(post, earlier)
-            < rule.shown_count(post, at)
-          prove rule.words(post, earlier) != rule.words(post, at)
-          prove rule.words(post, earlier) == other_rule.words(post, earlier)
+          spec count = other_rule.shown_count(post, earlier)
+          prove least <= count < rule.shown_count(post, at)
+          prove rule.wording.words(count, post.local_time()) != rule.words(post, at)
+          prove rule.wording.words(count, post.local_time()) == other_rule.words(post, earlier)
         }
       }
 

@@ -86,6 +86,37 @@ pub fn Wording.may_match(self, other: Wording, posted: LocalTime) -> Bool {
   other.outlines(posted).any(outline => outlines.has(outline))
 }
 
+// Whether the two are written the same, apart from what they count.
+pub fn Wording.is_written_like(self, other: Wording) -> Bool {
+  claim every count: Count, posted: LocalTime {
+    if result { @words(count, posted) == other.words(count, posted) }
+  }
+
+  if @forms.size != other.forms.size { return false }
+  for index, form in @forms {
+    twin = other.forms[index]
+    if form.condition != twin.condition or not are_alike(form.pieces, twin.pieces) { return false }
+  }
+
+  are_alike(@other, other.other)
+}
+
+fn are_alike(pieces: [Piece], others: [Piece]) -> Bool {
+  claim every count: Count, posted: LocalTime {
+    if result {
+      spelled(pieces, count, posted) == spelled(others, count, posted)
+    }
+  }
+
+  if pieces.size != others.size { return false }
+  for index, piece in pieces {
+    are_counts = piece is :count(_) and others[index] is :count(_)
+    if not are_counts and piece != others[index] { return false }
+  }
+
+  true
+}
+
 // Returns false only if each count from `least` up gives this post different words.
 pub fn Wording.may_repeat(self, least: Count, posted: LocalTime) -> Bool {
   claim every count: Count, greater: Count {

@@ -25,3 +25,16 @@ test "a wording may only repeat itself if two of its forms look alike" {
   expect may_repeat("5h", `{hours}h`, least: 1)
   expect not may_repeat("5h", `{hours}h`, least: 2)
 }
+
+fn plural_wording(number: Int, one: Str, other: Str) -> Wording {
+  wording_of(["plural one: n = {number}", "otherwise:", "one: {one}", "other: {other}"])
+}
+
+test "two wordings are written alike if they differ in nothing but what they count" {
+  hours = plural_wording(1, "an hour", `{hours}h`)
+  expect hours.is_written_like(plural_wording(1, "an hour", each(`{hours.rounded}h`, `{days}h`)))
+  expect not hours.is_written_like(plural_wording(1, "an hour", each(`1{hours}h`, `{hours}m`)))
+  expect not hours.is_written_like(plural_wording(1, "1h", `{hours}h`))
+  expect not hours.is_written_like(plural_wording(2, "an hour", `{hours}h`))
+  expect not hours.is_written_like(wording_of([`otherwise: {hours}h`]))
+}

@@ -16,6 +16,7 @@ trace_all_time() {
 # Those years have 3,651,329 days.
 trace_all_time calendar_days 3651329
 trace_all_time seconds $((3651329 * 86400 - 1))
+trace_all_time seconds.rounded $((3651329 * 86400))
 
 # A label comes back from among 300 billion, and is sought through a thousand rules' turns.
 {
@@ -37,6 +38,8 @@ has_no_fault() {
 has_no_fault 'when years < 5000: {seconds}s\notherwise: {seconds} seconds'
 has_no_fault 'when years < 5000: {seconds}s\notherwise: {seconds}s'
 has_no_fault 'when years = 5000: long ago\notherwise:\none: 1s\nother: {seconds}s'
+has_no_fault 'when years < 5000: {seconds}s\notherwise: {seconds.rounded}s'
+has_no_fault 'when years < 5000: {seconds.rounded}s\notherwise: {seconds}s'
 
 # A thousand rules, listed from the highest count down, leave the next one only its last day.
 {
