@@ -184,6 +184,9 @@ Proved, for every ladder that has been read, and every zone, post and instant:
 - The label is the winning rule's wording, with the count of the measure that it names and the post's
   date on the viewer's clock. It's in the first plural form whose condition fits the count, or else in
   `other`. A plural form that leaves out the count is shown for only one number.
+- A rounded count is the nearest whole number of units, or the greater one at an exact half, and is
+  never more than half a unit from the post's true age. Every other count, and every test, is in whole
+  units.
 - A label stays the same until its expiry, and is different at that instant.
 - A trace's timeline covers every instant from the post until `--years` later, and names the right
   rule or a gap for each. The gaps that it finds hold just the instants that have no label.
@@ -206,8 +209,8 @@ The proofs take the zone's offsets as given, along with the date arithmetic of S
 are about calls that return, and only the search for an expiry is proved to end. They begin with the
 values that were read, and stop at the results that are printed.
 
-Checked each time a ladder is read, and relied on by the proofs: a wording shows only one measure, and
-a plural form either shows its count or stands for a single number.
+Checked each time a ladder is read, and relied on by the proofs: a wording shows only one measure, only
+elapsed time is rounded, and a plural form either shows its count or stands for a single number.
 
 `check` gets each example by tracing that post again with `trace`'s own code, and checks each time that
 the flaw is there.

@@ -1,6 +1,7 @@
 // A ladder of rules, the label that it gives a post, and when that label expires.
 import zone { Zone }
 import ./clock { Deadline, Instant, end_of_time }
+import ./counter { unit_of }
 import ./meaning { Assertion }
 import ./post { Count, Measure, Post, Threshold, Weekday }
 import ./wording { Wording }
@@ -110,6 +111,14 @@ pub fn Rule.shown_count(self, post: Post, now: Instant) -> Count {
   // Wherever the words name a count, whole or rounded, that's the number that stands there.
   claim every piece in @wording.pieces_for(result) {
     if piece is :count(counter) { result == counter.count(post, now) }
+  }
+
+  // A rounded count is never more than half a unit from the post's true age.
+  claim every piece in @wording.pieces_for(result) {
+    if piece is :count(counter) and counter.is_rounded {
+      unit = unit_of(counter.measure)
+      2 * (now - post.at - result * unit).abs() <= unit
+    }
   }
 
   if @wording.counter is some(counter) { counter.count(post, now) } else { 0 }
