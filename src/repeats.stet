@@ -162,8 +162,6 @@ fn first_shared(ladder: Ladder, post: Post, stretch: Stretch, other: Stretch) ->
         }
       } by {
         if now <= earlier < other.until and stretch.has(at) {
-          prove other_rule.shown_count(post, earlier)
-            <= other_rule.shown_count(post, other.until - 1)
           spec count = other_rule.shown_count(post, earlier)
           prove least <= count < rule.shown_count(post, at)
           prove rule.wording.words(count, post.local_time()) != rule.words(post, at)
