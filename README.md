@@ -176,51 +176,60 @@ its `means` fails, and gives the words at the period's start. With that ladder i
 
 ## What's proved, and what's tested
 
-Proved, for every ladder that has been read, and every zone, post and instant:
+These are proved for every ladder that the program accepts, and every zone, post and instant.
+
+Labels:
 - Each of the eleven measures counts what the table above says. In particular, `calendar_days` is 1
   exactly when the post is from the date before the one on the viewer's clock.
-- A test passes just when its count is among those that its comparison names. The first rule whose
-  tests all pass wins, and there's a gap only if there's no such rule.
-- The label is the winning rule's wording, with the count of the measure that it names and the post's
-  date on the viewer's clock. It's in the first plural form whose condition fits the count, or else in
-  `other`. A plural form that leaves out the count is shown for only one number.
+- A test passes just when its comparison is true of the count. The first rule whose tests all pass
+  wins, and there's a gap only if there's no such rule.
+- The label is the winning rule's wording, filled in with the count that it names and the post's date
+  and time on the viewer's clock.
+- A count takes the plural form whose condition it fits. If it fits several, the one whose `plural`
+  setting comes first wins. If it fits none, or is negative, it takes `other`. A form that leaves out
+  the count is shown for only one number.
 - A rounded count is the nearest whole number of units, or the greater one at an exact half, and is
   never more than half a unit from the post's true age. Every other count, and every test, is in whole
   units.
 - A label stays the same until its expiry, and is different at that instant.
-- A trace's timeline covers every instant from the post until `--years` later, and names the right
-  rule or a gap for each. The gaps that it finds hold just the instants that have no label.
-- After any number of posts, a rule is recorded as unused just when it gave none of them a label, and
-  as never matching just when it matched at no instant. A rule that's said to beat it really did.
-- Each rule that gave no label counts as one fault, except a rule for future posts that never matched.
-- Each backward label that a trace finds really runs backward. If a new label has the same words as
-  an earlier one, or reads as younger than it, the trace finds a backward label after the earlier one
-  and no later than the new one.
-- Words with no count read as just the counts that are described above, whatever rules come before
-  theirs.
+- A `means` line never changes a label or an expiry.
+
+Traces, from the post until `--years` later:
+- A trace finds the winning rule, or a gap, for every instant. It misses no gap, however short, and
+  finds none where there's a label.
+- A rule is found to be unused just when it gave none of the posts a label, and never to match just
+  when it matched at no instant of their traces. A rule that's said to beat it really did.
+- Each unused rule counts as one fault, except a rule for future posts that never matched.
+- Each backward label that a trace finds really runs backward. Whenever a label changes to words that
+  it had earlier, or to words that read as younger than earlier ones, the trace finds a backward label
+  at that change or between the two.
+- The age that a label reads as is the one that [Tracing a ladder](#tracing-a-ladder) describes.
 - The untrue periods that a trace finds hold just the instants at which the winning rule's `means`
   fails. They're in time order, each names that rule, and none is split in two.
-- Ladders that differ only in their `means` lines give the same labels and expiries.
-- `check` traces just the posts that are described above, in each zone. It finds just the gap,
-  backward and untrue flaws that those traces show, with how many traces show each and which is the
-  first. It judges unused rules over just those traces.
+- `check` traces just the posts that [its options call for](#checking-a-ladder-across-dates-and-zones),
+  in each zone. It finds just the gap, backward and untrue flaws that those traces show, with how many
+  traces show each and which is the first. It judges unused rules over just those traces.
 
-The proofs take the zone's offsets as given, along with the date arithmetic of Stet's libraries. They
-are about calls that return, and only the search for an expiry is proved to end. They begin with the
-values that were read, and stop at the results that are printed.
+What the proofs leave out:
+- A trace with no faults says nothing about the time before the post. Nor does it show that the words
+  are true: `when days = 1: yesterday` passes, unless a `means` line says what yesterday means.
+- The proofs trust the zone database, and the date arithmetic of Stet's libraries.
+- They show that an answer is right, and not that one always comes. Only the search for an expiry is
+  proved never to run forever.
 
-Checked each time a ladder is read, and relied on by the proofs: a wording shows only one measure, only
-elapsed time is rounded, and a plural form either shows its count or stands for a single number.
-
-`check` gets each example by tracing that post again with `trace`'s own code, and checks each time that
-the flaw is there.
+These are checked as the program runs:
+- Each time a ladder is read: a wording shows only one measure, only elapsed time is rounded, and a
+  plural form either shows its count or stands for a single number. The proofs rely on those.
+- `check` gets each example by tracing that post again with `trace`'s own code, and checks that the
+  flaw is there.
 
 Only tested:
 - Reading ladders, plural conditions and times, and passing the command line's options and the ladder's
   settings to the proved code. Whether a ladder's plural conditions are right for its language is up
   to its author.
-- Reading the clock when there's no `--now`, printing, and the exit code.
-- That one slip is reported only once, and which earlier label or winning rule a fault names
+- Reading the clock when there's no `--now`.
+- Printing what was found, including the timeline's rows for each `--show`, and the exit code.
+- That one step backward is reported only once, and which earlier label or winning rule a fault names
   when several would do.
 - That a whole trace finds the same backward labels whether a rule spells out its range, or leaves an
   end of it to the rules above. That doesn't go for `otherwise` or a rule with no count left, which
