@@ -45,3 +45,61 @@ hurt most come first. A `/` stands for a new line.
 7. **Two kinds of ladder are slow.** One of 108 rules, which spells out each number, takes 74 s to
    `check` in five zones, against 3 s for the English sample. And one post takes 84 s to trace if
    "{seconds} seconds ago" has plural forms for its first year, and a plain rule after that.
+
+## 2027-01-08, a second look
+**One small bug, in an exit code.** I found no wrong label or expiry.
+
+### The bug
+**A failed write of the help exits with 101.**
+- Input: `ago label --help > /dev/full`. The same goes for `trace --help`, `check --help` and
+  `ago --help`.
+- The right answer is exit code 2. README.md gives 2 for every command's failed write, and has no 101.
+- The program printed "The program couldn't write its standard output." and exited with 101. When it
+  can't write labels, a trace or a check, it does exit with 2.
+
+### What I tried
+- A copy of the slow model that traces for five years, where the committed one does one, and also
+  compares `--show rules` and `--show faults`. It had eight new dates, among them 29 February, the start
+  of 1970, Kiritimati's skipped day and Kwajalein's repeated one. All 3,552 ladders agreed.
+- Each printed change of date in 598 zones, against Python. By TZ, all agree from 1840 to 2005, from
+  2040 to 2105, and around 2400 and 9995. By `--zone`, from 1970 to 2005 and around 2100 and 9995, 18
+  names differ: Tijuana in 1970, Tehran in 1979, Bogota in 1992, and Morocco and parts of Canada in the
+  future. That fits 5 above, though I had no second copy of 2026f either.
+- Options that are repeated, empty or out of range. TZ as a path, a folder or a file that's no zone.
+- A full disk, a limit on file size, closed streams, a line of 100 MB, and a ladder replaced in use.
+- Ladders with right-to-left text, no-break spaces, and words that look like syntax. Both language
+  samples cut at every byte, and with lines swapped, dropped or spliced in 4,000 ways. None panicked.
+- `check` of 20 ladders in five zones, and a trace of a million posts, which took 22 s and 17 MB.
+
+### For the owner to decide
+An owner could have wanted each of these, so none is counted as a bug. Those that could hurt most come
+first. A `/` stands for a new line, and the zone is UTC unless one is named.
+
+1. **"6h" after "yesterday" can still be missed, and NOTES.md and README.md disagree about it.** Trace
+   2027-01-07T23:30:00Z with
+   `when calendar_days < 1: today / when hours < 6: yesterday / otherwise: {hours}h`.
+   - It has 0 faults, and passes `check`. With line 2 as `calendar_days >= 1 and hours < 6`, the timeline
+     is the same, but "6h" runs backward. NOTES.md's rule 9 says that leaving an end to the rule above
+     makes no difference, and neither of its two exceptions fits. README.md's definition gives what the
+     program does, since it goes by the rule's own largest measure. Is this a third exception?
+   - A test in a larger measure hides the fault too, as with
+     `calendar_days = 1 and hours < 6 and calendar_years = 0`.
+2. **`trace` and `label` drop all but the last `--zone`, with no warning,** though `check` uses them all.
+   `when calendar_days = 0: today / when hours >= 6: earlier` has a gap for that post by `-z UTC`. By
+   `-z UTC -z Asia/Tokyo`, `trace` says "0 faults" and exits with 0. So does `-z Nope -z Asia/Tokyo`.
+3. **Rounded days can call yesterday's post "2 days ago",** much as in SPEC.md's complaint.
+   `when hours < 36: {hours}h / otherwise: {days.rounded} days ago` passes `check`, and says that at
+   21:00 on 8 January of a post from 08:00 on the 7th. A `means` line can't name the rounded count, so it
+   can't say that the number shown must equal `calendar_days`.
+4. **Nothing after `--years` is checked.** `when years < 10: {years}y` passes `check`, yet a post from
+   2016 is `(gap)`. Mending that with `otherwise: long ago` makes `check` fail, since the new rule "never
+   wins". The message doesn't hint that `--years 11` would pass.
+5. **Some plain slips in wording pass `check`.**
+   - `plural one: n = 1 / otherwise: {hours} hours ago` gives "1 hours ago".
+   - `when seconds < 45: just now / when minutes < 60: {minutes} minutes ago`, above an `otherwise`,
+     gives "0 minutes ago" for 15 seconds.
+   - A form that no count can take, as under `plural one: n % 10 = 11`, isn't called unused.
+   - In `when hours < 1: just now # keep short`, the remark is part of the label.
+6. **Plural forms that differ only by a hyphen are slow.** `check` in five zones took 108 s on
+   `plural one: n % 10 = 1 / otherwise: / one: {days}-d / other: {days}d`, against under a second for
+   other ladders that show `{days}` in one rule.
