@@ -804,3 +804,39 @@ test "a count that can't be rounded is bad input, reported with its line" with s
       == refusal("a.ladder:2: a rule can't show both hours.rounded and hours")
   })
 }
+
+test "trace refuses a second zone, and doesn't pass a ladder that has a gap in the first"
+    with scenarios {
+  with_tool(() => {
+    write_file("a.ladder", "when calendar_days = 0: today\nwhen hours >= 6: earlier\n")
+    expect run_command("trace a.ladder --zone UTC --zone Asia/Tokyo 2027-01-07T23:30:00Z")
+      == refusal("--zone was given twice (see --help)")
+  })
+}
+
+test "an option can't be given twice, even with the same value" with scenarios {
+  at = "2027-01-01T00:00:00Z"
+  (command, option, value) = each(
+    ("label short {at}", "--zone", "UTC"),
+    ("label short {at}", "--now", at),
+    ("trace short {at}", "--zone", "UTC"),
+    ("trace short {at}", "--years", "5"),
+    ("trace short {at}", "--show", "rules"),
+    ("check short -z UTC", "--from", at),
+    ("check short -z UTC --from {at}", "--until", "2027-01-02T00:00:00Z"),
+    ("check short -z UTC --from {at}", "--every", "1440"),
+    ("check short -z UTC --from {at}", "--years", "1"),
+  )
+  with_tool(() => {
+    expect run_command("{command} {option} {value} {option}{each(" ", "=")}{value}")
+      == refusal("{option} was given twice (see --help)")
+  })
+}
+
+test "an option's short form is the same option" with scenarios {
+  zones = each("-z UTC -z Asia/Tokyo", "-z UTC --zone UTC", "--zone UTC -zUTC")
+  with_tool(() => {
+    expect run_command("{each("label", "trace")} short {zones} 2027-01-01T00:00:00Z")
+      == refusal("--zone was given twice (see --help)")
+  })
+}
