@@ -64,6 +64,8 @@ None.
   one slip gives one fault.
 - When labels are compared, a month or a year has its average length.
 - The English sample counts whole months in "2 months ago", and says "a month ago" for one.
+- Nothing after `--help` or `-h` is read, so a repeated option there isn't refused, not even a second
+  `--help`.
 - A bad timestamp stops `label` or `trace`. The output for the posts before it is still printed.
 - `check` traces a post in every zone before it goes on to the next post.
 - `check` refuses a zone as repeated only if its name is. Two names for one zone, such as `UTC` and

@@ -21,6 +21,8 @@ line, if none are given. Their zone and `--now` default to this machine's. Every
 0 if all is well, 1 if a gap or another fault was found, and 2 for bad input or a failed write. A closed
 pipe, as with `| head`, ends the command quietly with 141.
 
+An option that's given twice is bad input, even with the same value. Only `check` takes several zones.
+
 ## Tracing a ladder
 
     $ tmp/ago trace ladders/flawed.ladder --zone America/New_York 2026-03-07T23:30:00-05:00

@@ -60,7 +60,7 @@ table Outcome  | exit_code: u8 {
 type BadInput { message: Text }
 
 fn main() -> u8 {
-  command = cli.read<Command>("ago") catch e { return cli.report(e) }
+  command = cli.read<Command>("ago", reject_repeats: true) catch e { return cli.report(e) }
   outcome = run(command) catch e {
     message = match e {
       BadInput(bad) => bad.message
