@@ -18,3 +18,17 @@ for command in "label ladder" "trace ladder" "check ladder -z UTC --every 1440 -
   [ "$code" = 2 ]
   grep -q '^ago: ' error
 done
+
+# So does a failed write of the help, however it's asked for.
+for command in "" label trace check; do
+  for request in "$command --help" "$command -h" "help $command"; do
+    "$PROGRAM" $request > out
+    grep -q "^usage: ago $command" out
+    [ "$(tail -n 1 out)" = '  -h, --help' ]
+
+    code=0
+    "$PROGRAM" $request > /dev/full 2> error || code=$?
+    [ "$code" = 2 ]
+    grep -q '^ago: ' error
+  done
+done
