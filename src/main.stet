@@ -60,9 +60,9 @@ table Outcome  | exit_code: u8 {
 type BadInput { message: Text }
 
 fn main() -> u8 {
-  command = cli.read<Command>("ago", reject_repeats: true) catch e { return cli.report(e) }
-  outcome = run(command) catch e {
+  outcome = run() catch e {
     message = match e {
+      cli.Error(error) => return cli.report(error)
       BadInput(bad) => bad.message
       io.Error(error) => "{error}"
     }
@@ -73,7 +73,15 @@ fn main() -> u8 {
   outcome.exit_code
 }
 
-fn run(command: Command) -> Outcome {
+fn run() -> Outcome {
+  command = cli.read<Command>("ago", reject_repeats: true, prints_help: false) catch e {
+    if e.reason != :help { fail e }
+
+    // If cli printed the help, a failed write would exit with 101.
+    io.with_stdout(print => for line in e.help { print("{line}\n") })
+    return :clean
+  }
+
   match command {
     :label(file, posted, options) => label_posts(read_ladder(file), posted, options)
     :trace(file, posted, options) => trace_posts(read_ladder(file), posted, options)
