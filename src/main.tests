@@ -840,3 +840,52 @@ test "an option's short form is the same option" with scenarios {
       == refusal("--zone was given twice (see --help)")
   })
 }
+
+test "today, as the form for 0 calendar days, doesn't run backward after hours" with scenarios {
+  ladder = """
+    plural zero: n = 0
+    plural one: n = 1
+    when hours < 6: \{hours}h
+    otherwise:
+      zero: today
+      one: yesterday
+      other: \{calendar_days} days ago
+    """
+  zones = "--zone UTC --zone America/New_York"
+  posts = "--from 2027-11-06T00:00:00Z --until 2027-11-08T00:00:00Z --every 120 --years 1"
+  with_tool(() => {
+    expect check_of(ladder, "{zones} {posts}")
+      == CommandResult { stdout: "Checked 24 posts in 2 zones for 1 year: 0 flaws\n" }
+  })
+}
+
+fn faults_of(ladder: Str, posted: Str) -> CommandResult {
+  write_file("a.ladder", ladder)
+  run_command("trace a.ladder --zone UTC --years 1 --show faults {posted}")
+}
+
+test "a 0 that's shown, or a 0 in elapsed time, still runs backward" with scenarios {
+  ladder = """
+    plural zero: n = 0
+    when minutes < 30: \{minutes}m
+    when hours < 6:
+      zero: just now
+      other: \{hours}h
+    when calendar_days < 3: \{calendar_days} days ago
+    otherwise:
+      zero: this week at \{posted.time}
+      other: \{calendar_weeks}w
+    """
+  output = """
+    Posted 2027-01-04T08:00:00+00:00, traced until 2028-01-04T08:00:00+00:00
+    backward: at 2027-01-04T08:30:00+00:00, "just now" (line 3) comes after "29m" (line 2)
+    backward: at 2027-01-04T14:00:00+00:00, "0 days ago" (line 6) comes after "5h" (line 3)
+
+    Traced 1 post for 1 year: 2 faults
+
+    """
+  with_tool(() => {
+    expect faults_of(ladder, "2027-01-04T08:00:00Z")
+      == CommandResult { exit_code: 1, stdout: output }
+  })
+}
