@@ -271,15 +271,17 @@ fn label_at(ladder: Ladder, rule: Size, post: Post, now: Instant) -> Label {
 fn ages(rule: Rule, above: [Rule], post: Post, now: Instant) -> Ages {
   claim never panics
 
-  // "2 days ago" reads as two days and less than three, and a count of 0 as no time at all. A
-  // reader can't tell whether the count was rounded.
+  // "2 days ago" reads as two days and less than three, and a count of 0 as no time at all, except
+  // in words like "today". A reader can't tell whether the count was rounded.
   claim if rule.wording.counter is some(counter) {
     count = counter.count(post, now)
     measure = counter.measure
+    is_like_today = measure is :calendar_days | :calendar_weeks | :calendar_months | :calendar_years
+      and every piece in rule.wording.pieces_for(0) { piece is not :count(_) }
     result.from is some(from)
       and from == count * measure.seconds_long
       and result.below is some(below)
-      and below == from + if count == 0 { 1 } else { measure.seconds_long }
+      and below == from + if count == 0 and not is_like_today { 1 } else { measure.seconds_long }
   } else {
     result == ages_by_tests(rule, above)
   }

@@ -97,6 +97,34 @@ test "the same labels run backward whether or not a rule spells out its range" (
   expect reversals([open_ended.join("\n")]) == reversals([spelled_out.join("\n")])
 }
 
+test "words like today read the same as a form for 0, and as a rule of their own" (
+  hours_into_year: Hours,
+  interruption: Hours,
+) {
+  measure = "calendar_{each("days", "weeks", "months", "years")}"
+  posted = "{clock.moment(instant("2027-01-01T00:00:00Z")) + hours_into_year * 1h}"
+  above = "plural zero: n = 0\nwhen hours = {interruption}..{interruption + 5}: \{hours}h"
+  as_a_form = "otherwise:\nzero: this one\nother: \{{measure}} ago"
+  as_a_rule = "when {measure} = 0: this one\notherwise: \{{measure}} ago"
+  expect reversals([above, as_a_form], "UTC", posted)
+    == reversals([above, as_a_rule], "UTC", posted)
+}
+
+test "a 0 reads as no time at all, unless a calendar_ measure's form leaves it out" {
+  measure = each(Measure.all).name
+  count = "\{{measure}}"
+  rules = "when minutes < 2: \{minutes}m\notherwise:\nfew: new\none: {count}\nother: {count}"
+  is_still_0 = measure != "seconds" and measure != "minutes"
+
+  // It's the condition that's set first that picks the form for 0, and not the form's name.
+  left_out = reversals(["plural few: n = 0", "plural one: n = 0..1", rules])
+  expect left_out.has("1m, new: reads_younger")
+    == (is_still_0 and not measure.starts_with("calendar_"))
+
+  shown = reversals(["plural one: n = 0..1", "plural few: n = 0", rules])
+  expect shown.has("1m, 0: reads_younger") == is_still_0
+}
+
 test "a gap or a vague label doesn't hide a step back" {
   ladder: List<Str> = [
     "when calendar_days = 1 and hours < 3: yesterday",

@@ -98,6 +98,7 @@ LANGUAGES = [
               "many": "n != 0 and n % 1000000 = 0"}, breton),
     Language({"few": "n = 2..4", "two": "n = 2", "one": "n % 2 = 1"}, overlapping),  # made up
 ]
+WITH_FORM_FOR_0 = [language for language in LANGUAGES if language.conditions.get("zero") == "n = 0"]
 
 # A test allows the counts from `first` to `last`, which may be infinite.
 Test = namedtuple("Test", "text measure first last")
@@ -149,9 +150,13 @@ def counts(post, now):
     }
 
 
-def label_of(ladder, rule, post, age):
+def wording_of(ladder, rule, age):
     count = age.get(rule.shown, -1)
     form = ladder.language.form_of(count) if count >= 0 else "other"
+    return rule.forms.get(form, rule.forms["other"])
+
+
+def label_of(ladder, rule, post, age):
     local = post.at.astimezone(post.zone)
     values = {
         **age,
@@ -161,8 +166,7 @@ def label_of(ladder, rule, post, age):
         "posted.month": MONTHS[local.month - 1],
         "posted.year": local.year,
     }
-    words = rule.forms.get(form, rule.forms["other"])
-    return re.sub(r"{(.*?)}", lambda name: str(values[name[1]]), words)
+    return re.sub(r"{(.*?)}", lambda name: str(values[name[1]]), wording_of(ladder, rule, age))
 
 
 def allows(tests, count):
@@ -180,7 +184,10 @@ def counts_left(tests, taken):
 def reading_of(ladder, rule, age):
     if rule.shown:
         count, length = age[rule.shown], LENGTHS[ROUNDED.get(rule.shown, rule.shown)]
-        return Reading(count * length, (count + 1) * length) if count else Reading(0, 1)
+        is_left_out = f"{{{rule.shown}}}" not in wording_of(ladder, rule, age)
+        if count == 0 and not (is_left_out and rule.shown.startswith("calendar_")):
+            return Reading(0, 1)
+        return Reading(count * length, (count + 1) * length)
 
     largest = max((test.measure for test in rule.tests), key=list(LENGTHS).index, default="seconds")
     tests = [test for test in rule.tests if test.measure == largest]
@@ -311,6 +318,16 @@ def overlapping_rule(rng, language, line):
     return Rule(line, tests, shown, {"other": "{hours}h" if shown else rng.choice("abcdef")})
 
 
+def zero_rule(rng, language, line):
+    """These rules take turns in the first hours, and often have words of their own for 0."""
+    tests = [random_test(rng, "hours", signs=["<", ".."], limit=rng.choice([6, 40]))]
+    shown = rng.choice(["hours"] * 4 + [measure for measure in LENGTHS if LENGTHS[measure] >= DAY])
+    forms = {form: f"{{{shown}}} {shown}" for form in [*language.conditions, "other"]}
+    if rng.random() < 0.7:
+        forms["zero"] = rng.choice(["a", "b", "at {posted.time}"])
+    return Rule(line, tests, shown, forms)
+
+
 def rounding(draw_rule):
     """Draws the same kind of rule, but rounds most of the counts that can be."""
     def draw(rng, language, line):
@@ -341,8 +358,8 @@ def settings(language):
     return [f"plural {form}: {condition}" for form, condition in language.conditions.items()]
 
 
-def random_ladder(rng, week_start, draw_rule):
-    language, rules = rng.choice(LANGUAGES), []
+def random_ladder(rng, week_start, draw_rule, languages=LANGUAGES):
+    language, rules = rng.choice(languages), []
     lines = [f"week starts: {WEEKDAYS[week_start]}", f"weekday names: {', '.join(WEEKDAYS)}",
              f"month names: {', '.join(MONTHS)}", *settings(language)]
     for _ in range(rng.randint(1, 6)):
@@ -522,15 +539,21 @@ def check_clock_change(number):
             traces.append(from_post(post, looks))
         check_trace(ladder, traces)
 
+    def check_one_trace(draw_rule, **options):
+        ladder, post = random_ladder(rng, week_start, draw_rule, **options), rng.choice(posts)
+        check_trace(ladder, [from_post(post, follow(ladder, post))])
+
     for _ in range(30):
         check_labels_and_trace(random_rule)
 
     for draw_rule in [repetitive_rule] * 100 + [overlapping_rule] * 40:
-        ladder, post = random_ladder(rng, week_start, draw_rule), rng.choice(posts)
-        check_trace(ladder, [from_post(post, follow(ladder, post))])
+        check_one_trace(draw_rule)
 
     for draw_rule in [random_rule] * 12 + [repetitive_rule] * 25 + [overlapping_rule] * 3:
         check_labels_and_trace(rounding(draw_rule))
+
+    for _ in range(15):
+        check_one_trace(zero_rule, languages=WITH_FORM_FOR_0)
 
 
 def check_flaws(ladder, posts, *options):
