@@ -53,9 +53,10 @@ None.
   then on, a label is only checked for reading younger against those since that step. The fault names
   the one that reads as oldest, and the latest of those if there's a tie.
 - Only a change of words can run backward. Words that two rules give are read by whichever rule gives
-  them at the time. A plural form that leaves out its count still reads as that count. A calendar
-  measure is taken as a larger unit than the other one of its length, so `calendar_days` outranks
-  `days`.
+  them at the time. A calendar measure is taken as a larger unit than the other one of its length, so
+  `calendar_days` outranks `days`.
+- A plural form that leaves out its count still reads as that count. Only in the four `calendar_`
+  measures does such a form for 0 read as up to one unit, so with `{months}` it's no time at all.
 - A rounded count reads as the number that's shown, since a reader can't tell that it was rounded. So
   "2h" reads as two hours and less than three, and "100m" or "1h" after it runs backward.
 - A rule that never wins is reported with the rule that beat it first.

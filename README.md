@@ -55,7 +55,9 @@ an earlier `--now`:
 
 A label runs backward if it comes back after another replaced it, or if it reads as younger than an
 earlier one. "2 days ago" reads as two days and less than three, and a count of 0 as no time at all.
-That goes for a rounded count too, since a reader can't tell that it was rounded.
+That goes for a rounded count too, since a reader can't tell that it was rounded. But in a rule that
+shows one of the four `calendar_` measures, a form for 0 that leaves out the count, such as
+`zero: today`, reads as any age from 0 up to one unit.
 
 Words with no count go by their rule's tests in its largest measure. Take the counts from 0 up that
 those allow, and remove each that passes an earlier rule which tests that measure and no other. The

@@ -290,8 +290,11 @@ fn ages(rule: Rule, above: [Rule], post: Post, now: Instant) -> Ages {
   count = i128(counter.count(post, now))
   measure = counter.measure
 
-  // "0 months ago" reads as no time at all, and not as anything up to a month.
-  if count == 0 { return Ages { from: 0, below: 1 } }
+  // "0 months ago" reads as no time at all, but "this month" as anything up to a month.
+  if count == 0 and not (measure.counts_turns and rule.wording.leaves_out(0)) {
+    return Ages { from: 0, below: 1 }
+  }
+
   Ages { from: count * measure.seconds_long, below: (count + 1) * measure.seconds_long }
 }
 

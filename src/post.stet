@@ -3,19 +3,20 @@ import time { Date }
 import zone { LocalTime, Zone }
 import ./clock { Day, Deadline, Instant, end_of_time, micros_per_second }
 
-// From the smallest unit to the largest. A month or a year has its average length here.
-pub table Measure | seconds_long: Int | is_elapsed: Bool {
-  seconds         | 1                 | true
-  minutes         | 60                | true
-  hours           | 3600              | true
-  days            | 86_400            | true
-  calendar_days   | 86_400            | false
-  weeks           | 604_800           | true
-  calendar_weeks  | 604_800           | false
-  months          | 2_629_746         | false
-  calendar_months | 2_629_746         | false
-  years           | 31_556_952        | false
-  calendar_years  | 31_556_952        | false
+// From the smallest unit to the largest. A month or a year has its average length here. In one that
+// counts the calendar's turns, 0 is today, this week, this month or this year.
+pub table Measure | seconds_long: Int | is_elapsed: Bool | counts_turns: Bool {
+  seconds         | 1                 | true             | false
+  minutes         | 60                | true             | false
+  hours           | 3600              | true             | false
+  days            | 86_400            | true             | false
+  calendar_days   | 86_400            | false            | true
+  weeks           | 604_800           | true             | false
+  calendar_weeks  | 604_800           | false            | true
+  months          | 2_629_746         | false            | false
+  calendar_months | 2_629_746         | false            | true
+  years           | 31_556_952        | false            | false
+  calendar_years  | 31_556_952        | false            | true
 }
 
 // No count depends on a calendar unit's length, but the age that a label reads as does.

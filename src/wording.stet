@@ -48,6 +48,8 @@ pub fn Wording.pieces_for(self, count: Count) -> [Piece] {
   form.pieces
 }
 
+pub fn Wording.leaves_out(self, count: Count) -> Bool { not shows_count(@pieces_for(count)) }
+
 pub fn Wording.render(self, count: Count, posted: LocalTime) -> Text {
   claim result == spelled(@pieces_for(count), count, posted)
 
