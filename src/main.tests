@@ -889,3 +889,41 @@ test "a 0 that's shown, or a 0 in elapsed time, still runs backward" with scenar
       == CommandResult { exit_code: 1, stdout: output }
   })
 }
+
+test "a means line finds rounded days that call yesterday's post 2 days old" with scenarios {
+  ladder = """
+    when hours < 36: \{hours}h
+    when hours < 84: \{days.rounded} days ago
+      means: calendar_days = days.rounded
+    when days < 12: \{weeks.rounded}w
+      means: weeks.rounded = calendar_weeks
+    otherwise: earlier
+    """
+  output = """
+    Posted 2027-01-07T08:00:00+00:00, traced until 2028-01-07T08:00:00+00:00
+    untrue: "2 days ago" (line 2) from 2027-01-08T20:00:00+00:00 until 2027-01-09T00:00:00+00:00
+    untrue: "3 days ago" (line 2) from 2027-01-09T20:00:00+00:00 until 2027-01-10T00:00:00+00:00
+    untrue: "1w" (line 4) from 2027-01-10T20:00:00+00:00 until 2027-01-11T00:00:00+00:00
+    untrue: "2w" (line 4) from 2027-01-17T20:00:00+00:00 until 2027-01-18T00:00:00+00:00
+
+    Traced 1 post for 1 year: 4 faults
+
+    """
+  with_tool(() => {
+    expect faults_of(ladder, "2027-01-07T08:00:00Z")
+      == CommandResult { exit_code: 1, stdout: output }
+  })
+}
+
+test "a means line can't compare a rounded count with a number" with scenarios {
+  ladder = """
+    when hours < 36: \{hours}h
+    otherwise: \{days.rounded} days ago
+      means: days.rounded >= 2
+    """
+  with_tool(() => {
+    refused = faults_of(ladder, "2027-01-07T08:00:00Z")
+    expect refused.exit_code == 2 and refused.stdout == ""
+    expect refused.stderr.starts_with("ago: a.ladder:3: a test counts whole units")
+  })
+}
