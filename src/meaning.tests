@@ -61,3 +61,28 @@ test "two measures are compared whenever either moves, even back over midnight" 
   ]
   expect periods(ladder, "UTC", "2026-01-01T00:00:00Z") == []
 }
+
+const equatable: List<Text> = [
+  "days", "days.rounded", "calendar_days", "weeks", "weeks.rounded", "calendar_weeks", "months",
+  "calendar_months", "years", "calendar_years",
+]
+
+type Choice = Int where 0 <= it < 10
+type HalfHours = Int where 1 <= it <= 2000
+
+test "an equation is untrue just when wordings would show two different numbers" (
+  one: Choice,
+  other: Choice,
+  delay: HalfHours,
+  age: HalfHours,
+) {
+  names = [equatable[one], equatable[other]]
+  ladder = ladder_file.parse("otherwise: words\nmeans: {names.join(" = ")}")
+  viewer = zone_named("America/St_Johns")
+  post = ladder.post(instant("2010-10-20T00:00:00Z") + delay * 30m.micros(), viewer)
+  now = post.at + age * 30m.micros() - each(0, 1)
+  shown = names.map(name => ladder_file.parse("otherwise: \{{name}}").label(post, now))
+
+  found = untruths(ladder, post, timeline.stretches(ladder, post, now + 24h.micros()))
+  expect found.any(period => period.from <= now < period.until) == (shown[0] != shown[1])
+}

@@ -141,6 +141,7 @@ def counts(post, now):
 
     return {
         **{unit: (now - post.at) // length for unit, length in ELAPSED.items()},
+        **{name: nearest(now - post.at, ELAPSED[unit]) for name, unit in ROUNDED.items()},
         "months": whole_months,
         "years": whole_months // 12,
         "calendar_days": (today - then).days,
@@ -227,7 +228,8 @@ def follow(ladder, post):
     for rule in ladder.rules:
         for test in [*rule.tests, *rule.means]:
             if isinstance(test, Equation):
-                instants.update(post.at + count * ELAPSED["days"] for count in range(367))
+                step = 12 if test.one in ROUNDED or test.other in ROUNDED else 24
+                instants.update(post.at + timedelta(hours=n) for n in range(0, 367 * 24, step))
             elif test.measure in ELAPSED:
                 instants.update(post.at + count * ELAPSED[test.measure]
                                 for count in (test.first, test.last + 1) if abs(count) < 1e9)
@@ -244,8 +246,6 @@ def follow(ladder, post):
         age = counts(post, now)
         rules = [rule for rule in ladder.rules if all(holds(test, age) for test in rule.tests)]
         if rules:
-            if (shown := rules[0].shown) in ROUNDED:
-                age = {**age, shown: nearest(now - post.at, ELAPSED[ROUNDED[shown]])}
             label = label_of(ladder, rules[0], post, age)
             is_untrue = not all(holds(test, age) for test in rules[0].means)
             looks.append(Look(now, rules, label, reading_of(ladder, rules[0], age), is_untrue))
@@ -354,16 +354,25 @@ def random_means(rng):
     return [one_test() for _ in range(rng.choice([0, 0, 0, 1, 1, 2]))]
 
 
+def rounded_means(rng):
+    """One equation has a rounded count on either side, or on both."""
+    unit = rng.choice(["days", "weeks"])
+    other = rng.choice([unit, f"calendar_{unit}"] * 2 + ["days.rounded", "weeks.rounded", "months"])
+    pair = rng.sample([f"{unit}.rounded", other], 2)
+    tests = [Equation(" = ".join(pair), *pair), *random_means(rng)]
+    return rng.sample(tests, len(tests))
+
+
 def settings(language):
     return [f"plural {form}: {condition}" for form, condition in language.conditions.items()]
 
 
-def random_ladder(rng, week_start, draw_rule, languages=LANGUAGES):
+def random_ladder(rng, week_start, draw_rule, languages=LANGUAGES, draw_means=random_means):
     language, rules = rng.choice(languages), []
     lines = [f"week starts: {WEEKDAYS[week_start]}", f"weekday names: {', '.join(WEEKDAYS)}",
              f"month names: {', '.join(MONTHS)}", *settings(language)]
     for _ in range(rng.randint(1, 6)):
-        rule = draw_rule(rng, language, len(lines) + 1)._replace(means=random_means(rng))
+        rule = draw_rule(rng, language, len(lines) + 1)._replace(means=draw_means(rng))
         rules.append(rule)
         head = "when " + " and ".join(t.text for t in rule.tests) if rule.tests else "otherwise"
         if len(rule.forms) == 1:
@@ -555,6 +564,9 @@ def check_clock_change(number):
     for _ in range(15):
         check_one_trace(zero_rule, languages=WITH_FORM_FOR_0)
 
+    for draw_rule in [random_rule, repetitive_rule] * 5:
+        check_one_trace(rounding(draw_rule), draw_means=rounded_means)
+
 
 def check_flaws(ladder, posts, *options):
     """Compares all that `check` prints, and its exit code. `posts` has an item for each trace."""
@@ -592,8 +604,11 @@ def check_zones(number):
     posts = [Post(at, ZoneInfo(name), week_start)
              for at in (start + count * every for count in range(9)) if at < until for name in names]
     kinds = [random_rule, repetitive_rule, repetitive_rule, overlapping_rule]
-    for draw_rule in kinds * 5 + [rounding(kind) for kind in kinds]:
-        check_flaws(random_ladder(rng, week_start, draw_rule), posts,
+    rounded = [rounding(kind) for kind in kinds]
+    ladders = [random_ladder(rng, week_start, kind) for kind in kinds * 5 + rounded]
+    ladders += [random_ladder(rng, week_start, kind, draw_means=rounded_means) for kind in rounded]
+    for ladder in ladders:
+        check_flaws(ladder, posts,
                     *(f"--zone={name}" for name in names), f"--from={start.isoformat()}",
                     f"--until={until.isoformat()}", f"--every={every // timedelta(minutes=1)}")
 
