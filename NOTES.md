@@ -17,14 +17,14 @@ None.
    narrowed: `otherwise`, and a rule that has no count left from 0 up.
 10. A rule for future posts is never a fault just because the trace didn't reach it, and every other
     rule that gave no label is.
-11. A trace calls untrue exactly the instants at which the winning rule's `means` fails, however
-    briefly. Each unbroken period of that under one rule is one fault.
+11. A trace calls untrue exactly the instants at which the winning rule's `means` fails, rounded or
+    not, however briefly. Each unbroken period of that under one rule is one fault.
 12. `check` reports just the flaws that tracing those posts in those zones shows, with exact counts,
     and `trace` reproduces each example.
 13. A `means` line never changes a label, an expiry or any other fault.
 14. A rounded count is never more than half a unit from the post's true age.
-15. Only a wording that asks for a rounded count gets one. Tests count whole units, and a ladder with
-    no rounded count gives every answer that it gave before there were any.
+15. Only a wording or a `means` equation that asks for a rounded count gets one, and both count it the
+    same way. Every other count is in whole units.
 
 ## Other rules
 - Times are kept to the microsecond, in the years 1 to 9998 in UTC. An expiry of `never` means that

@@ -141,9 +141,9 @@ the elapsed time rounded to the nearest whole number, and the plural form goes b
       other: {hours.rounded} hours ago
 
 An exact half goes to the greater number, so 90 minutes is 2 hours. For a post from the future, 90
-minutes ahead is -1, and 30 minutes ahead is 0. No other measure can be rounded, and tests on `when` and
-`means` lines always count whole units. `{hours}` and `{hours.rounded}` are two measures, so one rule
-can't show both, even in different plural forms.
+minutes ahead is -1, and 30 minutes ahead is 0. No other measure can be rounded. Tests count whole
+units, except in an [equation on a `means` line](#saying-what-words-mean). `{hours}` and
+`{hours.rounded}` are two measures, so one rule can't show both, even in different plural forms.
 
 | Setting | Value |
 |-|-|
@@ -157,7 +157,9 @@ A rule with nothing after its colon has a line for each of the language's plural
 ## Saying what words mean
 
 A rule may be followed, after any plural forms, by one `means` line. It takes tests as `when` does, and
-all must pass. Here alone, a test may also equate two measures of a day or longer.
+all must pass. Here alone, a test may also equate two measures of a day or longer. Either or both may be
+`days.rounded` or `weeks.rounded`, whatever the rule shows, and they count as they do in a wording. So
+`calendar_days = days.rounded` finds where `{days.rounded}` calls yesterday's post "2 days ago".
 
     when days < 1: today
       means: calendar_days = 0
@@ -193,8 +195,8 @@ Labels:
   setting comes first wins. If it fits none, or is negative, it takes `other`. A form that leaves out
   the count is shown for only one number.
 - A rounded count is the nearest whole number of units, or the greater one at an exact half, and is
-  never more than half a unit from the post's true age. Every other count, and every test, is in whole
-  units.
+  never more than half a unit from the post's true age. That goes for a wording and for a `means`
+  equation. Every other count is in whole units.
 - A label stays the same until its expiry, and is different at that instant.
 - A `means` line never changes a label or an expiry.
 
@@ -209,7 +211,7 @@ Traces, from the post until `--years` later:
   at that change or between the two.
 - The age that a label reads as is the one that [Tracing a ladder](#tracing-a-ladder) describes.
 - The untrue periods that a trace finds hold just the instants at which the winning rule's `means`
-  fails. They're in time order, each names that rule, and none is split in two.
+  fails, rounded or not. They're in time order, each names that rule, and none is split in two.
 - `check` traces just the posts that [its options call for](#checking-a-ladder-across-dates-and-zones),
   in each zone. It finds just the gap, backward and untrue flaws that those traces show, with how many
   traces show each and which is the first. It judges unused rules over just those traces.

@@ -1,8 +1,9 @@
-// The counts that a wording can show: a measure's whole units, or the nearest number of them.
+// The counts that a wording can show, or a `means` line equate: a measure's whole units, or the
+// nearest number of them.
 import ./clock { Deadline, Instant, end_of_time, micros_per_second }
 import ./post { Count, Measure, Post, Threshold }
 
-// A test holds a bare Measure, so it can't round.
+// A Test holds a bare Measure, so a comparison with a number can't round.
 pub data Counter { measure: Measure, is_rounded: Bool = false }
   where measure.is_elapsed or not is_rounded
 

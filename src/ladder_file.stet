@@ -173,10 +173,10 @@ fn read_assertions(text: Str) -> List<Assertion> {
 fn read_assertion(edit scanner: Scanner) -> Assertion {
   if not is_at_equation(scanner) { return :passes(read_test(edit scanner)) }
 
-  one = read_measure(edit scanner)
+  one = counter_named(read_name(edit scanner))
   _ = scanner.eat_token("=")
-  other = read_measure(edit scanner)
-  if min(one.seconds_long, other.seconds_long) < Measure.days.seconds_long {
+  other = counter_named(read_name(edit scanner))
+  if min(one.measure.seconds_long, other.measure.seconds_long) < Measure.days.seconds_long {
     fail Mistake { message: "only measures of a day or longer can be equated" }
   }
 
@@ -185,18 +185,26 @@ fn read_assertion(edit scanner: Scanner) -> Assertion {
 
 // Looks ahead for a name, `=` and another name.
 fn is_at_equation(take scanner: Scanner) -> Bool {
-  _ = scanner.eat_word(name_chars)
+  _ = read_name(edit scanner)
   scanner.eat_token("=") and scanner.skip_to_token() is some(next) and next.is_letter()
 }
 
 fn read_measure(edit scanner: Scanner) -> Measure {
-  name = scanner.eat_word(name_chars)
-  if name.is_empty() { fail expected("a measure", edit scanner) }
-  if scanner.eat_keyword(".rounded", name_chars) {
-    fail Mistake { message: "a test counts whole units: only a wording can round" }
+  name = read_name(edit scanner)
+  if name.ends_with(".rounded") {
+    exception = "a \"means\" test that equates two measures"
+    fail Mistake { message: "a test counts whole units: only a wording can round, or {exception}" }
   }
 
   syntax.measure_named(name)
+}
+
+// Reads a measure's name, and any `.rounded` that's joined to it.
+fn read_name(edit scanner: Scanner) -> Text {
+  word = scanner.eat_word(name_chars)
+  if word.is_empty() { fail expected("a measure", edit scanner) }
+  is_rounded = scanner.peek() == '.' and scanner.eat_keyword(".rounded", name_chars)
+  if is_rounded { "{word}.rounded" } else { word }
 }
 
 fn read_comparison(edit scanner: Scanner) -> Comparison {

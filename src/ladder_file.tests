@@ -128,9 +128,9 @@ test "a means line belongs to the rule above it" {
     """)
   expect ladder.rules[0].means == []
   expect ladder.rules[1].means == [
-    :equal(:calendar_days, :days),
+    :equal(Counter { measure: :calendar_days }, Counter { measure: :days }),
     :passes(Test { measure: :hours, from: 24, below: 72 }),
-    :equal(:years, :calendar_weeks),
+    :equal(Counter { measure: :years }, Counter { measure: :calendar_weeks }),
   ]
   expect ladder.rules[2].means == [:passes(Test { measure: :months, from: 0 })]
 }
@@ -190,12 +190,27 @@ test "a misspelled rounded count is refused" {
   expect mistake_in("otherwise: \{{name}}").contains("isn't a measure")
 }
 
-test "a test can't round" {
-  refusal = "a test counts whole units: only a wording can round"
-  test = each("hours.rounded < 2", "days = 1 and months.rounded = 0")
-  expect mistake_in("when {test}: x") == "1: {refusal}"
-  expect mistake_in_means(each(test, "days.rounded = calendar_days", "days = days.rounded"))
-    == "2: {refusal}"
+test "a test can't round, unless it's an equation on a means line" {
+  exception = `a "means" test that equates two measures`
+  refusal = "a test counts whole units: only a wording can round, or {exception}"
+  test = each("hours.rounded < 2", "days = 1 and months.rounded = 0", "days.rounded = 1..2")
+  expect mistake_in("when {each(test, "days.rounded = calendar_days")}: x") == "1: {refusal}"
+  expect mistake_in_means(each(test, "weeks.rounded < weeks")) == "2: {refusal}"
+}
+
+test "an equation can round days and weeks, and no other measure" {
+  one = "{each(Measure.all).name}.rounded"
+  other = each("days", "weeks.rounded", "years", "hours", "hours.rounded", "months.rounded")
+  is_allowed =
+    one is "days.rounded" | "weeks.rounded" and other is "days" | "weeks.rounded" | "years"
+  mistake = mistake_in_means(each("{one} = {other}", "{other}={one} and days < 9"))
+  expect if is_allowed { mistake == "no mistake" } else { mistake.starts_with("2: only ") }
+}
+
+test "a misspelled rounded count is refused in an equation" {
+  name = each("day.rounded", "days.round", "days.rounded.rounded", ".rounded", "days .rounded")
+  equation = each("{name} = days", "days = {name}", "days = days.roundedand days < 9")
+  expect mistake_in_means(equation).starts_with("2: ")
 }
 
 test "a whole count and a rounded one are two measures" {

@@ -795,11 +795,12 @@ test "a count that can't be rounded is bad input, reported with its line" with s
   calendar = "when days < 30: recently\notherwise: \{months.rounded} months ago\n"
   in_a_test = "when minutes < 1: now\nwhen hours.rounded < 2: an hour ago\notherwise: earlier\n"
   both = "when minutes < 1: now\notherwise: \{hours.rounded}h (\{hours} whole)\n"
+  exception = `a "means" test that equates two measures`
   with_tool(() => {
     expect label_of(calendar, options)
       == refusal("a.ladder:2: only seconds, minutes, hours, days and weeks can be rounded")
     expect label_of(in_a_test, options)
-      == refusal("a.ladder:2: a test counts whole units: only a wording can round")
+      == refusal("a.ladder:2: a test counts whole units: only a wording can round, or {exception}")
     expect label_of(both, options)
       == refusal("a.ladder:2: a rule can't show both hours.rounded and hours")
   })

@@ -1,11 +1,12 @@
 // What a rule's words mean, and the periods in which they're untrue.
 import ./clock { Deadline, Instant, end_of_time }
+import ./counter { Counter }
 import ./ladder { Ladder, Rule, Test }
-import ./post { Measure, Post }
+import ./post { Post }
 import ./timeline { Stretch, is_timeline, is_true_to }
 
 // One of the tests on a `means` line.
-pub type Assertion = passes(Test) | equal(Measure, Measure)
+pub type Assertion = passes(Test) | equal(Counter, Counter)
 
 // A period in which the rule at that position wins, and its words are untrue.
 pub data Untruth { from: Instant, until: Deadline, rule: Size } where from < until
@@ -84,7 +85,7 @@ fn Assertion.holds(self, post: Post, now: Instant) -> Bool {
 
   match self {
     :passes(test) => test.passes(post, now)
-    :equal(one, other) => post.count(one, now) == post.count(other, now)
+    :equal(one, other) => one.count(post, now) == other.count(post, now)
   }
 }
 
@@ -117,7 +118,7 @@ fn Assertion.same_result_until(self, post: Post, now: Instant) -> Deadline {
 
   match self {
     :passes(test) => test.same_result_until(post, now)
-    :equal(one, other) => min(post.same_count_until(one, now), post.same_count_until(other, now))
+    :equal(one, other) => min(one.same_count_until(post, now), other.same_count_until(post, now))
   }
 }
 
@@ -126,7 +127,7 @@ fn Assertion.same_result_until(self, post: Post, now: Instant) -> Deadline {
 spec fn Assertion.is_met(self, post: Post, at: Instant) -> Bool {
   match self {
     :passes(test) => test.allows(post.count(test.measure, at))
-    :equal(one, other) => post.count(one, at) == post.count(other, at)
+    :equal(one, other) => one.count(post, at) == other.count(post, at)
   }
 }
 

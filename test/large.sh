@@ -64,6 +64,11 @@ timeout 60 "$PROGRAM" check ladder -z UTC --from 2026-01-01T00:00:30Z --every 1 
 [ "$code" = 1 ]
 grep -q '^line 1 is untrue: 525,600 of 525,600 traces$' out
 
+# With rounded days, they're untrue for a quarter of every day.
+printf 'otherwise: {days.rounded}d\nmeans: calendar_days = days.rounded\n' > ladder
+"$PROGRAM" trace ladder -z UTC --years 9997 --show faults 0001-01-01T06:00:00Z | tail -n 1 > out
+grep -q ': 3,651,329 faults$' out
+
 # There's a post on every day that leaves a year to trace.
 printf 'when calendar_days = 0: today\n' > ladder
 code=0
