@@ -928,3 +928,47 @@ test "a means line can't compare a rounded count with a number" with scenarios {
     expect refused.stderr.starts_with("ago: a.ladder:3: a test counts whole units")
   })
 }
+
+test "a rule for future posts is a fault below one that covers the future" with scenarios {
+  ladder = """
+    when seconds < 60: just now
+    when seconds < 0: scheduled
+    otherwise: \{hours}h
+    when calendar_days = -1: tomorrow
+    """
+  output = """
+    unused: line 2 is for posts from the future, but line 1 comes first
+    unused: line 4 is for posts from the future, but line 1 comes first
+    Traced 1 post for 1 year: 2 faults
+
+    """
+  with_tool(() => {
+    expect faults_of(ladder, "2027-01-07T08:00:00Z")
+      == CommandResult { exit_code: 1, stdout: output }
+  })
+}
+
+test "check counts that as a flaw, and leaves other rules for future posts untested"
+    with scenarios {
+  ladder = """
+    when calendar_days < 0: another day
+    when minutes < -5: later today
+    when seconds = -60..59: just now
+    when minutes = -5..-2: soon
+    when calendar_days < 1: today
+    when seconds < 0: scheduled
+    otherwise: earlier
+    """
+  posts = "--from 2027-01-07T00:00:00Z --until 2027-01-08T00:00:00Z --every 360 --years 1"
+  output = """
+    untested: line 1 is only for posts from the future
+    untested: line 2 is only for posts from the future
+    untested: line 4 is only for posts from the future
+    unused: line 6 is for posts from the future, but line 5 comes first
+    Checked 4 posts in 1 zone for 1 year: 1 flaw
+
+    """
+  with_tool(() => {
+    expect check_of(ladder, "--zone UTC {posts}") == CommandResult { exit_code: 1, stdout: output }
+  })
+}
