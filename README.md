@@ -246,7 +246,7 @@ Only tested:
   of a year, in UTC and New York.
 
 test/model.py compares labels, expiries and all that `trace --show labels` prints with a slow model in
-Python, on 3,760 random ladders around eight awkward dates, and all that `check` prints on 224 more. It
+Python, on 3,920 random ladders around eight awkward dates, and all that `check` prints on 224 more. It
 draws every measure, comparison and placeholder, rounded or not, `means` lines, and posts with fractions
 of a second, and applies the definition of a backward label to every change of label. It also compares
 the plural forms of five languages with rules written out by hand. It needs python3 and the system's

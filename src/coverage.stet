@@ -31,12 +31,14 @@ spec fn is_true_of(usage: Usage, ladder: Ladder, index: Int, traces: [Trace]) ->
   }
 }
 
-// A rule that gave no label is a fault, unless it's for future posts and no trace reached it.
+// A rule that gave no label is a fault, unless it's for future posts, no trace reached it and no
+// rule above it covers the future.
 spec fn is_unused(ladder: Ladder, index: Int, traces: [Trace]) -> Bool {
   rule = ladder.rules.get(index) else return false
   has_won = any trace in traces { wins(ladder, index, trace.post, trace.end) }
   was_reached = any trace in traces { ever_matches(rule, trace.post, trace.end) }
-  not has_won and (was_reached or not rule.needs_a_negative_count())
+  is_covered = any earlier in 0..index { ladder.rules[earlier].allows_every_future_count() }
+  not has_won and (was_reached or is_covered or not rule.needs_a_negative_count())
 }
 
 pub spec fn Coverage.unused_count(self) -> Int {

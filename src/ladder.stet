@@ -49,7 +49,7 @@ pub fn Test.new(measure: Measure, comparison: Comparison) -> Test {
   }
 }
 
-pub spec fn Test.allows(self, count: Threshold) -> Bool {
+pub spec fn Test.allows(self, count: Int) -> Bool {
   (@from else Int.min_value()) <= count < (@below else Int.max_value())
 }
 
@@ -76,6 +76,15 @@ fn Test.is_only_negative(self) -> Bool {
 
   least = max(@from else 0, 0)
   @below is some(below) and below <= least
+}
+
+// Whether each of its tests passes for every negative count, and for 0 too unless it's in elapsed
+// time.
+pub spec fn Rule.allows_every_future_count(self) -> Bool {
+  every test in @tests {
+    (every count: Int { count >= 0 or test.allows(count) })
+      and (test.measure is :seconds | :minutes | :hours | :days | :weeks or test.allows(0))
+  }
 }
 
 pub fn Test.passes(self, post: Post, now: Instant) -> Bool {

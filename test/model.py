@@ -328,6 +328,18 @@ def zero_rule(rng, language, line):
     return Rule(line, tests, shown, forms)
 
 
+def future_rule(rng, language, line):
+    """These rules' limits are near 0, so they're often for future posts, or cover them."""
+    def one_test():
+        measure, n = rng.choice(list(LIMITS)), rng.randint(-2, 1)
+        if rng.random() < 0.25:
+            first = rng.choice([-2, -999_999_999_999])
+            return Test(f"{measure} = {first}..{n}", measure, first, n)
+        return Test(f"{measure} <= {n}", measure, -INFINITY, n)
+
+    return Rule(line, [one_test() for _ in range(rng.choice([1, 1, 2]))], None, {"other": "a"})
+
+
 def rounding(draw_rule):
     """Draws the same kind of rule, but rounds most of the counts that can be."""
     def draw(rng, language, line):
@@ -473,10 +485,21 @@ def faults_in(post, looks):
     return [*gaps(post, looks), *backward(post, looks), *untrue(post, looks)]
 
 
+def covers_the_future(rule):
+    return all(test.first == -INFINITY and test.last >= (-1 if test.measure in ELAPSED else 0)
+               for test in rule.tests)
+
+
 def unused(ladder, looks):
     for rule in ladder.rules:
         matched = [look for look in looks if rule in look.rules]
-        if not matched and any(test.last < 0 for test in rule.tests):
+        is_for_future = any(test.last < 0 for test in rule.tests)
+        covers = [earlier.line for earlier in ladder.rules
+                  if earlier.line < rule.line and covers_the_future(earlier)]
+        if not matched and is_for_future and covers:
+            yield (f"unused: line {rule.line} is for posts from the future, "
+                   f"but line {covers[0]} comes first")
+        elif not matched and is_for_future:
             yield f"untested: line {rule.line} is only for posts from the future"
         elif not matched:
             yield f"unused: line {rule.line} never matches during the trace"
@@ -566,6 +589,9 @@ def check_clock_change(number):
 
     for draw_rule in [random_rule, repetitive_rule] * 5:
         check_one_trace(rounding(draw_rule), draw_means=rounded_means)
+
+    for _ in range(10):
+        check_one_trace(future_rule)
 
 
 def check_flaws(ladder, posts, *options):
