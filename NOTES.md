@@ -15,8 +15,8 @@ None.
 9. A trace finds the same backward labels whether a rule spells out its range of counts, or leaves an
    end of it to earlier rules that test only that measure. There are two exceptions, which are never
    narrowed: `otherwise`, and a rule that has no count left from 0 up.
-10. A rule for future posts is never a fault just because the trace didn't reach it, and every other
-    rule that gave no label is.
+10. A rule for future posts that the trace didn't reach is a fault just when a rule above it covers the
+    future. Every other rule that gave no label is a fault.
 11. A trace calls untrue exactly the instants at which the winning rule's `means` fails, rounded or
     not, however briefly. Each unbroken period of that under one rule is one fault.
 12. `check` reports just the flaws that tracing those posts in those zones shows, with exact counts,
@@ -60,6 +60,7 @@ None.
 - A rounded count reads as the number that's shown, since a reader can't tell that it was rounded. So
   "2h" reads as two hours and less than three, and "100m" or "1h" after it runs backward.
 - A rule that never wins is reported with the rule that beat it first.
+- A test with a lower limit never covers the future, however low that limit is.
 - A label that comes back isn't a fault if only a gap came between. If it reads as older than the
   label that it replaces, it's only reported if it has been shown since the last backward label, so
   one slip gives one fault.

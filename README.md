@@ -44,8 +44,16 @@ An option that's given twice is bad input, even with the same value. Only `check
 posts at once. A rule is unused if none of them used it.
 
 A rule is for future posts if one of its tests passes only for negative counts, as `seconds < 0` does.
-If it never matches, it's listed as `untested`, which isn't a fault. If it does match, as it can where
-clocks go back over midnight, it's treated like any other.
+If it matches, as it can where clocks go back over midnight, it's treated like any other. If it never
+does, it's listed as `untested`, which isn't a fault, unless a rule above it covers the future. Then it
+counts as one fault, which names the first such rule:
+
+    unused: line 2 is for posts from the future, but line 1 comes first
+
+A rule covers the future if each of its tests passes for every negative count, and also for 0 unless
+the measure is `seconds`, `minutes`, `hours`, `days` or `weeks`. So `seconds < 60`, `calendar_days < 1`
+and `otherwise` cover it, and `calendar_days < 0` doesn't. A rule for future posts that's hidden in
+some other way, as `minutes < -10` is below `minutes < -5`, is still only `untested`.
 
 A trace begins at the post, and doesn't look for gaps before it. To try a future post, label it with
 an earlier `--now`:
@@ -205,7 +213,8 @@ Traces, from the post until `--years` later:
   finds none where there's a label.
 - A rule is found to be unused just when it gave none of the posts a label, and never to match just
   when it matched at no instant of their traces. A rule that's said to beat it really did.
-- Each unused rule counts as one fault, except a rule for future posts that never matched.
+- Each unused rule counts as one fault, except a rule for future posts that never matched, and has no
+  rule above it that covers the future.
 - Each backward label that a trace finds really runs backward. Whenever a label changes to words that
   it had earlier, or to words that read as younger than earlier ones, the trace finds a backward label
   at that change or between the two.

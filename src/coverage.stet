@@ -63,11 +63,13 @@ pub fn Coverage.add(edit self, post: Post, end: Instant, stretches: [Stretch]) {
 pub fn Coverage.report_unused<E>(self, print: fn([u8]) fails E) -> Int fails E {
   claim if succeeds { result == @unused_count() }
 
+  first_cover = @ladder.future_cover()
   var fault_count = 0
   for index, usage in @usages {
-    line = report.unused(@ladder, index, usage) else continue
+    cover = if first_cover is some(first) and first < index { first_cover } else { none }
+    line = report.unused(@ladder, index, usage, cover) else continue
     print("{line}\n")
-    if usage.is_fault(@ladder.rules[index]) { fault_count += 1 }
+    if usage.is_fault(@ladder.rules[index], cover) { fault_count += 1 }
   }
 
   fault_count

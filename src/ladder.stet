@@ -78,13 +78,38 @@ fn Test.is_only_negative(self) -> Bool {
   @below is some(below) and below <= least
 }
 
-// Whether each of its tests passes for every negative count, and for 0 too unless it's in elapsed
-// time.
 pub spec fn Rule.allows_every_future_count(self) -> Bool {
-  every test in @tests {
-    (every count: Int { count >= 0 or test.allows(count) })
-      and (test.measure is :seconds | :minutes | :hours | :days | :weeks or test.allows(0))
+  every test in @tests { test.allows_every_future_count() }
+}
+
+// Whether it passes for every negative count, and for 0 too unless it's in elapsed time.
+spec fn Test.allows_every_future_count(self) -> Bool {
+  (every count: Int { count >= 0 or @allows(count) })
+    and (@measure is :seconds | :minutes | :hours | :days | :weeks or @allows(0))
+}
+
+// Returns the position of the first rule that covers the future.
+pub fn Ladder.future_cover(self) -> Size? {
+  claim if result is some(cover) {
+    cover < @rules.size and @rules[cover].allows_every_future_count()
   }
+
+  claim every earlier in 0..(result else @rules.size) {
+    not @rules[earlier].allows_every_future_count()
+  }
+
+  @rules.find_where(rule => rule.tests.all(test => test.covers_the_future()))
+}
+
+fn Test.covers_the_future(self) -> Bool {
+  claim result == @allows_every_future_count()
+
+  prove if @from is some(from) { not @allows(min(from, 0) - 1) }
+  prove if @below is some(below) and below < 0 { not @allows(-1) }
+
+  // On the calendar, a post from later today is 0 units old.
+  greatest = if @measure.is_elapsed { -1 } else { 0 }
+  @from is none and (@below is not some(below) or greatest < below)
 }
 
 pub fn Test.passes(self, post: Post, now: Instant) -> Bool {

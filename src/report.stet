@@ -70,14 +70,16 @@ pub fn reversal(ladder: Ladder, post: Post, found: Reversal) -> Text {
   "backward: at {clock.format(post.viewer, found.label.at)}, {label} {verb} {earlier}"
 }
 
-// Returns none for a rule that was used.
-pub fn unused(ladder: Ladder, index: Size, usage: Usage) -> Text? {
+// Returns none for a rule that was used. `cover` is the first rule above it that covers the future.
+pub fn unused(ladder: Ladder, index: Size, usage: Usage, cover: Size?) -> Text? {
   claim (result is none) == (usage is :used)
 
   rule = rule_name(ladder, index)
   match usage {
-    :never_matched if usage.is_fault(ladder.rules[index]) =>
+    :never_matched if not ladder.rules[index].is_for_future_posts() =>
       "unused: {rule} never matches during the trace"
+    :never_matched if cover is not none =>
+      "unused: {rule} is for posts from the future, but {rule_name(ladder, cover)} comes first"
     :never_matched => "untested: {rule} is only for posts from the future"
     :hidden(winner) =>
       "unused: {rule} matches, but never wins; {rule_name(ladder, winner)} comes first"

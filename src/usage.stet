@@ -10,10 +10,11 @@ pub type Usage =
   | hidden(winner: Size)
   | used
 
-// A trace begins at the post, so it can't be expected to reach a rule for future posts.
-pub fn Usage.is_fault(self, rule: Rule) -> Bool {
+// A trace begins at the post, so it can't be expected to reach a rule for future posts. That's no
+// excuse if there's a `cover`, which is a rule above it that covers the future.
+pub fn Usage.is_fault(self, rule: Rule, cover: Size?) -> Bool {
   match self {
-    :never_matched => not rule.is_for_future_posts()
+    :never_matched => not rule.is_for_future_posts() or cover is not none
     :hidden(_) => true
     :used => false
   }
