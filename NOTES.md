@@ -1,7 +1,10 @@
 # Notes
 
 ## Open questions about the spec
-None.
+**Should a rule be called unused if it can win only where clocks go back over midnight?** Below
+`when calendar_days < 1`, the rule `when seconds < 0` counts as a fault, by the owner's definition of
+covering the future. Yet in America/St_Johns it wins at 2010-11-07T00:00:30-02:30, for a post due at
+2010-11-06T23:30:00-03:30. For now it's a fault.
 
 ## What must always hold
 1. A label stays the same until its reported expiry.

@@ -215,6 +215,8 @@ Traces, from the post until `--years` later:
   when it matched at no instant of their traces. A rule that's said to beat it really did.
 - Each unused rule counts as one fault, except a rule for future posts that never matched, and has no
   rule above it that covers the future.
+- A rule for future posts that's below one that covers the future never wins, before the post or after,
+  unless the clocks go back over midnight between the post and the viewing.
 - Each backward label that a trace finds really runs backward. Whenever a label changes to words that
   it had earlier, or to words that read as younger than earlier ones, the trace finds a backward label
   at that change or between the two.

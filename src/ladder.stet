@@ -112,6 +112,16 @@ fn Test.covers_the_future(self) -> Bool {
   @from is none and (@below is not some(below) or greatest < below)
 }
 
+// Nobody is told that a rule is hidden if a reader could see it, before the post or after, unless
+// the clocks go back over midnight between the two.
+pub proof fn never_wins_below_the_cover(ladder: Ladder, index: Size, post: Post, now: Instant) {
+  require ladder.future_cover() is some(cover) and cover < index < ladder.rules.size
+  require ladder.rules[index].is_for_future_posts()
+  require clock.day_at(post.viewer, min(post.at, now))
+    <= clock.day_at(post.viewer, max(post.at, now))
+  claim ladder.winner(post, now) != index
+}
+
 pub fn Test.passes(self, post: Post, now: Instant) -> Bool {
   claim result == @allows(post.count(@measure, now))
 

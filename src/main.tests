@@ -972,3 +972,13 @@ test "check counts that as a flaw, and leaves other rules for future posts untes
     expect check_of(ladder, "--zone UTC {posts}") == CommandResult { exit_code: 1, stdout: output }
   })
 }
+
+test "a rule below one that covers the future can still win where clocks go back over midnight"
+    with scenarios {
+  ladder = "when calendar_days < 1: today\nwhen seconds < 0: scheduled"
+  posted = "2010-11-06T23:30:00-03:30"
+  with_tool(() => {
+    expect label_of(ladder, "-z America/St_Johns --now 2010-11-07T00:00:30-02:30 {posted}")
+      == CommandResult { stdout: "{posted}\tscheduled\t2010-11-06T23:01:00-03:30\tline 2\n" }
+  })
+}
