@@ -15,9 +15,10 @@ covering the future. Yet in America/St_Johns it wins at 2010-11-07T00:00:30-02:3
 6. A trace misses no gap, however short, and never calls a rule unused if it gave a label.
 7. A trace reports a label as running backward only if it does, and misses no step back.
 8. A trace in which a label comes back after another always has a fault.
-9. A trace finds the same backward labels whether a rule spells out its range of counts, or leaves an
-   end of it to earlier rules that test only that measure. There are two exceptions, which are never
-   narrowed: `otherwise`, and a rule that has no count left from 0 up.
+9. Words with no count go by the largest measure that their own rule tests. In that measure, a trace
+   finds the same backward labels whether the rule spells out its range, or tests one end and leaves the
+   other to earlier rules that test only that measure. `otherwise`, and a rule that has no count left
+   from 0 up, are never narrowed.
 10. A rule for future posts that the trace didn't reach is a fault just when a rule above it covers the
     future. Every other rule that gave no label is a fault.
 11. A trace calls untrue exactly the instants at which the winning rule's `means` fails, rounded or

@@ -74,7 +74,10 @@ greatest. So below `calendar_days < 1`, the rule `calendar_days < 2` reads as `c
 no count is left, the words read as all that those tests allow, and with no tests, as any age.
 
 No other earlier rule narrows anything. Below `hours < 24`, or `calendar_days = 0 and minutes < 5`,
-`calendar_days < 2` still reads as today or yesterday, so spell out the range if you mean less.
+`calendar_days < 2` still reads as today or yesterday, so spell out the range if you mean less. Nor do
+words take a measure from the rules above. `when hours < 6: yesterday` reads as under six hours, even
+below `when calendar_days < 1: today`, so "6h" after it isn't found to run backward. To have that
+found, write `when calendar_days = 1 and hours < 6`.
 
 Two wordings that differ only in their digits are compared a label at a time. That can take a minute
 for each post if both count seconds for a year.
@@ -248,9 +251,9 @@ Only tested:
 - Printing what was found, including the timeline's rows for each `--show`, and the exit code.
 - That one step backward is reported only once, and which earlier label or winning rule a fault names
   when several would do.
-- That a whole trace finds the same backward labels whether a rule spells out its range, or leaves an
-  end of it to the rules above. That doesn't go for `otherwise` or a rule with no count left, which
-  are never narrowed.
+- That a whole trace finds the same backward labels whether a rule spells out the range of the largest
+  measure that it tests, or leaves an end of it to the rules above. That doesn't go for `otherwise` or a
+  rule with no count left, which are never narrowed.
 - That a `means` line changes none of a trace's other faults.
 - The order of `check`'s flaws, their total, and that an example is its trace's first such fault.
 - That the English and Russian samples give a post's true age, and trace clean for a post at every hour
