@@ -182,14 +182,15 @@ def counts_left(tests, taken):
             and not any(allows(earlier, count) for earlier in taken)]
 
 
-def reading_of(ladder, rule, age):
-    if rule.shown:
-        count, length = age[rule.shown], LENGTHS[ROUNDED.get(rule.shown, rule.shown)]
-        is_left_out = f"{{{rule.shown}}}" not in wording_of(ladder, rule, age)
-        if count == 0 and not (is_left_out and rule.shown.startswith("calendar_")):
-            return Reading(0, 1)
-        return Reading(count * length, (count + 1) * length)
+def reading_by_count(ladder, rule, age):
+    count, length = age[rule.shown], LENGTHS[ROUNDED.get(rule.shown, rule.shown)]
+    is_left_out = f"{{{rule.shown}}}" not in wording_of(ladder, rule, age)
+    if count == 0 and not (is_left_out and rule.shown.startswith("calendar_")):
+        return Reading(0, 1)
+    return Reading(count * length, (count + 1) * length)
 
+
+def reading_by_tests(ladder, rule):
     largest = max((test.measure for test in rule.tests), key=list(LENGTHS).index, default="seconds")
     tests = [test for test in rule.tests if test.measure == largest]
     taken = [earlier.tests for earlier in ladder.rules
@@ -241,14 +242,15 @@ def follow(ladder, post):
             if rule.shown in ROUNDED:
                 instants.update(post.at + count * unit + unit / 2 for count in range(first, last + 1))
 
-    looks = []
+    looks, by_tests = [], {rule.line: reading_by_tests(ladder, rule) for rule in ladder.rules}
     for now in sorted(now for now in instants if start <= now < end):
         age = counts(post, now)
         rules = [rule for rule in ladder.rules if all(holds(test, age) for test in rule.tests)]
         if rules:
-            label = label_of(ladder, rules[0], post, age)
-            is_untrue = not all(holds(test, age) for test in rules[0].means)
-            looks.append(Look(now, rules, label, reading_of(ladder, rules[0], age), is_untrue))
+            rule = rules[0]
+            reading = reading_by_count(ladder, rule, age) if rule.shown else by_tests[rule.line]
+            is_untrue = not all(holds(test, age) for test in rule.means)
+            looks.append(Look(now, rules, label_of(ladder, rule, post, age), reading, is_untrue))
         else:
             looks.append(Look(now, rules, "(gap)", None, False))
     return looks
