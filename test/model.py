@@ -12,7 +12,7 @@ from collections import namedtuple
 from concurrent.futures import ProcessPoolExecutor
 from datetime import datetime, timedelta, timezone
 from functools import cache
-from itertools import groupby
+from itertools import chain, groupby
 from zoneinfo import ZoneInfo
 
 CLOCK_CHANGES = [
@@ -157,16 +157,20 @@ def wording_of(ladder, rule, age):
     return rule.forms.get(form, rule.forms["other"])
 
 
-def label_of(ladder, rule, post, age):
+@cache
+def posted_parts(post):
     local = post.at.astimezone(post.zone)
-    values = {
-        **age,
+    return {
         "posted.time": f"{local.hour:02}:{local.minute:02}",
         "posted.weekday": WEEKDAYS[local.weekday()],
         "posted.day": local.day,
         "posted.month": MONTHS[local.month - 1],
         "posted.year": local.year,
     }
+
+
+def label_of(ladder, rule, post, age):
+    values = age | posted_parts(post)
     return re.sub(r"{(.*?)}", lambda name: str(values[name[1]]), wording_of(ladder, rule, age))
 
 
@@ -645,5 +649,6 @@ if __name__ == "__main__":
     for language in LANGUAGES:
         check_plurals(language)
     with ProcessPoolExecutor(4) as pool:
-        list(pool.map(check_clock_change, range(2 * len(CLOCK_CHANGES))))
-        list(pool.map(check_zones, range(len(CLOCK_CHANGES))))
+        checks = pool.map(check_zones, range(len(CLOCK_CHANGES)))
+        traces = pool.map(check_clock_change, range(2 * len(CLOCK_CHANGES)))
+        list(chain(checks, traces))
