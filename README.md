@@ -52,18 +52,24 @@ counts as one fault, which names the first such rule:
 
 A rule covers the future if each of its tests passes for every negative count, and also for 0 unless
 the measure is `seconds`, `minutes`, `hours`, `days` or `weeks`. So `seconds < 60`, `calendar_days < 1`
-and `otherwise` cover it, and `calendar_days < 0` doesn't. A rule for future posts that's hidden in
-some other way, as `minutes < -10` is below `minutes < -5`, is still only `untested`.
+and `otherwise` cover it. `calendar_days < 0` doesn't, and nor does a test with a lower limit, however
+low. A rule for future posts that's hidden in some other way, as `minutes < -10` is below
+`minutes < -5`, is still only `untested`.
 
-A trace begins at the post, and doesn't look for gaps before it. To try a future post, label it with
-an earlier `--now`:
+A rule below one that covers the future is a fault even though it could win where clocks go back over
+midnight. Below `calendar_days < 1`, the rule `seconds < 0` wins in America/St_Johns at
+2010-11-07T00:00:30-02:30, for a post that's due at 2010-11-06T23:30:00-03:30.
+
+A trace begins at the post, and doesn't look for gaps before it. A future post's counts are negative, so
+`seconds < 60` matches it. To try one, label it with an earlier `--now`:
 
     $ tmp/ago label ladders/en.ladder --zone UTC --now 2026-01-10T12:00:00Z 2026-01-11T12:00:00Z
     2026-01-11T12:00:00+00:00	just now	2026-01-11T12:01:00+00:00	line 7
 
 A label runs backward if it comes back after another replaced it, or if it reads as younger than an
 earlier one. "2 days ago" reads as two days and less than three, and a count of 0 as no time at all.
-That goes for a rounded count too, since a reader can't tell that it was rounded. But in a rule that
+That goes for a count that a plural form leaves out, and for a rounded one, since a reader can't tell
+that it was rounded. But in a rule that
 shows one of the four `calendar_` measures, a form for 0 that leaves out the count, such as
 `zero: today`, reads as any age from 0 up to one unit.
 
