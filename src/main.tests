@@ -25,6 +25,12 @@ fn with_tool(scene: fn()) {
   scenarios.run(main, autostart: false, files: files, scene)
 }
 
+// Saves the ladder as a.ladder, for the command to name.
+fn run_with(ladder: Str, command: Str) -> CommandResult {
+  write_file("a.ladder", ladder)
+  run_command(command)
+}
+
 fn refusal(message: Str) -> CommandResult {
   CommandResult { exit_code: 2, stderr: "ago: {message}\n" }
 }
@@ -72,6 +78,7 @@ test "the viewer's clock is this machine's by default" with scenarios {
 test "a viewer who is 24 hours from UTC gets times in UTC, and labels by their own calendar"
     with scenarios {
   (viewer, day) = each(("XXX-24", 11), ("XXX24", 9))
+  ladder = "when calendar_days = 0: day \{posted.day}\notherwise: earlier"
   posted = "2026-01-10T11:00:00Z"
   trace_output = """
     Posted 2026-01-10T11:00:00Z, traced until 2031-01-10T11:00:00Z
@@ -82,10 +89,9 @@ test "a viewer who is 24 hours from UTC gets times in UTC, and labels by their o
 
     """
   with_tool(() => {
-    write_file("a.ladder", "when calendar_days = 0: day \{posted.day}\notherwise: earlier")
-    expect run_command("TZ={viewer} label a.ladder --now {posted} {posted}")
+    expect run_with(ladder, "TZ={viewer} label a.ladder --now {posted} {posted}")
       == CommandResult { stdout: "{posted}\tday {day}\t2026-01-11T00:00:00Z\tline 1\n" }
-    expect run_command("TZ={viewer} trace a.ladder {posted}")
+    expect run_with(ladder, "TZ={viewer} trace a.ladder {posted}")
       == CommandResult { stdout: trace_output }
   })
 }
@@ -261,19 +267,19 @@ test "--show labels lists every change" with scenarios {
   })
 }
 
-// Traces a post that's made half an hour before midnight, for a year.
-fn trace_late_post(lines: [Text], options: Str = "") -> CommandResult {
-  write_file("a.ladder", lines.join("\n"))
-  run_command("trace a.ladder --zone UTC --years 1 {options} 2026-01-10T23:30:00Z")
-}
+// A year's trace of a post that's made half an hour before midnight.
+const late_trace: Str = "trace a.ladder --zone UTC --years 1 2026-01-10T23:30:00Z"
+
+// A year's faults, for the posts that follow it.
+const faults_trace: Str = "trace a.ladder --zone UTC --years 1 --show faults"
 
 test "trace finds hours after yesterday in a ladder of rising limits" with scenarios {
   (today, yesterday) = each(("< 1", "< 2"), ("= 0", "<= 1"), ("< 1", "= 1"))
-  ladder: List<Text> = [
-    "when calendar_days {today}: today",
-    "when calendar_days {yesterday} and hours < 6: yesterday",
-    `otherwise: {hours}h`,
-  ]
+  ladder = """
+    when calendar_days {today}: today
+    when calendar_days {yesterday} and hours < 6: yesterday
+    otherwise: \{hours}h
+    """
   output = """
     Posted 2026-01-10T23:30:00+00:00, traced until 2027-01-10T23:30:00+00:00
       2026-01-10T23:30:00+00:00  line 1    today
@@ -285,16 +291,16 @@ test "trace finds hours after yesterday in a ladder of rising limits" with scena
 
     """
   with_tool(() => {
-    expect trace_late_post(ladder) == CommandResult { exit_code: 1, stdout: output }
+    expect run_with(ladder, late_trace) == CommandResult { exit_code: 1, stdout: output }
   })
 }
 
 test "a rule that also tests another measure doesn't narrow those below it" with scenarios {
-  ladder: List<Text> = [
-    "when calendar_days = 0 and minutes < 5: just now",
-    "when calendar_days < 2 and hours < 6: recently",
-    `otherwise: {hours}h`,
-  ]
+  ladder = """
+    when calendar_days = 0 and minutes < 5: just now
+    when calendar_days < 2 and hours < 6: recently
+    otherwise: \{hours}h
+    """
   output = """
     Posted 2026-01-10T23:30:00+00:00, traced until 2027-01-10T23:30:00+00:00
       2026-01-10T23:30:00+00:00  line 1    just now
@@ -305,17 +311,17 @@ test "a rule that also tests another measure doesn't narrow those below it" with
 
     """
   with_tool(() => {
-    expect trace_late_post(ladder) == CommandResult { stdout: output }
+    expect run_with(ladder, late_trace) == CommandResult { stdout: output }
   })
 }
 
 test "trace finds a step back to words whose upper limit is in a rule above" with scenarios {
-  ladder: List<Text> = [
-    "when hours < 1: just now",
-    "when hours < 12 and calendar_days = 1: yesterday",
-    `when hours >= 24: {days}d`,
-    "when hours >= 1: hours ago",
-  ]
+  ladder = """
+    when hours < 1: just now
+    when hours < 12 and calendar_days = 1: yesterday
+    when hours >= 24: \{days}d
+    when hours >= 1: hours ago
+    """
   output = """
     Posted 2026-01-10T23:30:00+00:00, traced until 2027-01-10T23:30:00+00:00
       2026-01-10T23:30:00+00:00  line 1    just now
@@ -328,16 +334,16 @@ test "trace finds a step back to words whose upper limit is in a rule above" wit
 
     """
   with_tool(() => {
-    expect trace_late_post(ladder) == CommandResult { exit_code: 1, stdout: output }
+    expect run_with(ladder, late_trace) == CommandResult { exit_code: 1, stdout: output }
   })
 }
 
 test "a rule for future posts is untested, and isn't a fault" with scenarios {
-  ladder: List<Text> = [
-    "when seconds < 0: scheduled",
-    "when hours < 1: just now",
-    `otherwise: {hours}h`,
-  ]
+  ladder = """
+    when seconds < 0: scheduled
+    when hours < 1: just now
+    otherwise: \{hours}h
+    """
   timeline = """
     Posted 2026-01-10T23:30:00+00:00, traced until 2027-01-10T23:30:00+00:00
       2026-01-10T23:30:00+00:00  line 2    just now
@@ -350,24 +356,24 @@ test "a rule for future posts is untested, and isn't a fault" with scenarios {
 
     """
   with_tool(() => {
-    expect trace_late_post(ladder) == CommandResult { stdout: "{timeline}\n{ending}" }
-    expect trace_late_post(ladder, "--show faults") == CommandResult { stdout: ending }
+    expect run_with(ladder, late_trace) == CommandResult { stdout: "{timeline}\n{ending}" }
+    expect run_with(ladder, "{late_trace} --show faults") == CommandResult { stdout: ending }
 
-    every_label = trace_late_post(ladder, "--show labels")
+    every_label = run_with(ladder, "{late_trace} --show labels")
     expect every_label.exit_code == 0
     expect every_label.stdout.ends_with(" 8759h\n\n{ending}")
   })
 }
 
 test "other rules that gave no label are still unused, in the ladder's order" with scenarios {
-  ladder: List<Text> = [
-    "when years > 5: long ago",
-    "when seconds <= -1 and calendar_days = 0: later today",
-    "when calendar_days = -1: tomorrow",
-    "when hours < 1: just now",
-    "when minutes = -5..0: about now",
-    `otherwise: {hours}h`,
-  ]
+  ladder = """
+    when years > 5: long ago
+    when seconds <= -1 and calendar_days = 0: later today
+    when calendar_days = -1: tomorrow
+    when hours < 1: just now
+    when minutes = -5..0: about now
+    otherwise: \{hours}h
+    """
   output = """
     unused: line 1 never matches during the trace
     untested: line 2 is only for posts from the future
@@ -377,7 +383,7 @@ test "other rules that gave no label are still unused, in the ladder's order" wi
 
     """
   with_tool(() => {
-    expect trace_late_post(ladder, "--show faults")
+    expect run_with(ladder, "{late_trace} --show faults")
       == CommandResult { exit_code: 1, stdout: output }
   })
 }
@@ -391,11 +397,11 @@ test "a rule for future posts is like any other once it matches" with scenarios 
 
     """
   with_tool(() => {
-    write_file("a.ladder", "otherwise: posted\nwhen calendar_days < 0: posted")
-    expect run_command(command) == CommandResult { exit_code: 1, stdout: hidden }
+    expect run_with("otherwise: posted\nwhen calendar_days < 0: posted", command)
+      == CommandResult { exit_code: 1, stdout: hidden }
 
-    write_file("a.ladder", "when calendar_days < 0: posted\notherwise: posted")
-    expect run_command(command) == CommandResult { stdout: "Traced 1 post for 5 years: 0 faults\n" }
+    expect run_with("when calendar_days < 0: posted\notherwise: posted", command)
+      == CommandResult { stdout: "Traced 1 post for 5 years: 0 faults\n" }
   })
 }
 
@@ -411,8 +417,8 @@ test "label gives the same row even where the words are untrue" with scenarios {
   command = "label a.ladder --zone America/New_York --now 2026-03-09T12:00:00-04:00"
   row = "2026-03-07T23:30:00-05:00\tyesterday\t2026-03-10T00:30:00-04:00\tline 3\n"
   with_tool(() => {
-    write_file("a.ladder", untrue_ladder)
-    expect run_command("{command} 2026-03-07T23:30:00-05:00") == CommandResult { stdout: row }
+    expect run_with(untrue_ladder, "{command} 2026-03-07T23:30:00-05:00")
+      == CommandResult { stdout: row }
   })
 }
 
@@ -427,8 +433,7 @@ test "trace reports words that are untrue" with scenarios {
 
     """
   with_tool(() => {
-    write_file("a.ladder", untrue_ladder)
-    expect run_command("{command} 2026-03-07T23:30:00-05:00")
+    expect run_with(untrue_ladder, "{command} 2026-03-07T23:30:00-05:00")
       == CommandResult { exit_code: 1, stdout: output }
   })
 }
@@ -454,19 +459,18 @@ test "a means line may follow plural forms, and equate two measures" with scenar
 
     """
   with_tool(() => {
-    write_file("a.ladder", ladder)
-    expect run_command("trace a.ladder --zone UTC --years 1 --show faults 2026-01-10T18:00:00Z")
+    expect run_with(ladder, "{faults_trace} 2026-01-10T18:00:00Z")
       == CommandResult { exit_code: 1, stdout: output }
   })
 }
 
 test "untrue lines follow the backward ones, with every --show" with scenarios {
-  ladder: List<Text> = [
-    "when calendar_days = 1 and hours < 6: yesterday",
-    "means: hours >= 1",
-    `when hours >= 1: {hours}h`,
-    "means: days < 2",
-  ]
+  ladder = """
+    when calendar_days = 1 and hours < 6: yesterday
+      means: hours >= 1
+    when hours >= 1: \{hours}h
+      means: days < 2
+    """
   ending = """
     gap: no rule matches from 2026-01-10T23:30:00+00:00 until 2026-01-11T00:00:00+00:00
     backward: at 2026-01-11T05:30:00+00:00, "6h" (line 3) comes after "yesterday" (line 1)
@@ -477,15 +481,10 @@ test "untrue lines follow the backward ones, with every --show" with scenarios {
 
     """
   with_tool(() => {
-    traced = trace_late_post(ladder, "--show {each("faults", "rules", "labels")}")
+    traced = run_with(ladder, "{late_trace} --show {each("faults", "rules", "labels")}")
     expect traced.exit_code == 1
     expect traced.stdout.ends_with(ending)
   })
-}
-
-fn check_of(ladder: Str, options: Str) -> CommandResult {
-  write_file("a.ladder", ladder)
-  run_command("check a.ladder {options}")
 }
 
 test "check groups the flawed sample's faults into three flaws" with scenarios {
@@ -503,7 +502,7 @@ test "check groups the flawed sample's faults into three flaws" with scenarios {
 
     """
   with_tool(() => {
-    expect check_of(samples.flawed, "{zones} {posts}")
+    expect run_command("check flawed {zones} {posts}")
       == CommandResult { exit_code: 1, stdout: output }
   })
 }
@@ -534,7 +533,8 @@ test "check finds flaws that few posts have, and counts no untested rule" with s
 
     """
   with_tool(() => {
-    expect check_of(ladder, "{zones} {posts}") == CommandResult { exit_code: 1, stdout: output }
+    expect run_with(ladder, "check a.ladder {zones} {posts}")
+      == CommandResult { exit_code: 1, stdout: output }
   })
 }
 
@@ -554,7 +554,7 @@ test "check makes a year of posts by default, and a rule is used if any zone use
 
     """
   with_tool(() => {
-    expect check_of(ladder, "{zones} {posts}") == CommandResult { stdout: output }
+    expect run_with(ladder, "check a.ladder {zones} {posts}") == CommandResult { stdout: output }
   })
 }
 
@@ -587,7 +587,8 @@ test "check tells gaps apart by what came before them" with scenarios {
 
     """
   with_tool(() => {
-    expect check_of(ladder, "{zones} {posts}") == CommandResult { exit_code: 1, stdout: output }
+    expect run_with(ladder, "check a.ladder {zones} {posts}")
+      == CommandResult { exit_code: 1, stdout: output }
   })
 }
 
@@ -604,7 +605,8 @@ test "an example is the earliest post with the flaw, in the first zone where it 
 
     """
   with_tool(() => {
-    expect check_of(ladder, options) == CommandResult { exit_code: 1, stdout: output }
+    expect run_with(ladder, "check a.ladder {options}")
+      == CommandResult { exit_code: 1, stdout: output }
   })
 }
 
@@ -620,7 +622,7 @@ test "check refuses bad input with exit code 2, and prints nothing else" with sc
   too_late = refusal("a trace can't go past the year 9998")
   with_tool(() => {
     ladder = "when hours < 1: just now\notherwise: \{hours}h\n  means: hours = days\n"
-    expect check_of(ladder, "--zone UTC --from {start}")
+    expect run_with(ladder, "check a.ladder --zone UTC --from {start}")
       == refusal("a.ladder:3: only measures of a day or longer can be equated")
 
     expect run_command("check short --from {start}") == refusal("check needs at least one --zone")
@@ -658,11 +660,6 @@ test "check needs --from, takes no posts, and keeps its numbers in range" with s
   })
 }
 
-fn label_of(ladder: Str, options: Str) -> CommandResult {
-  write_file("a.ladder", ladder)
-  run_command("label a.ladder {options}")
-}
-
 test "a wording rounds to the nearest unit, while its rule's test counts whole ones"
     with scenarios {
   ladder = """
@@ -683,7 +680,7 @@ test "a wording rounds to the nearest unit, while its rule's test counts whole o
 
     """
   with_tool(() => {
-    expect label_of(ladder, "{viewer} {posts}") == CommandResult { stdout: rows }
+    expect run_with(ladder, "label a.ladder {viewer} {posts}") == CommandResult { stdout: rows }
   })
 }
 
@@ -704,7 +701,7 @@ test "the plural form goes by the rounded count" with scenarios {
 
     """
   with_tool(() => {
-    expect label_of(ladder, "{viewer} {posts}") == CommandResult { stdout: rows }
+    expect run_with(ladder, "label a.ladder {viewer} {posts}") == CommandResult { stdout: rows }
   })
 }
 
@@ -725,7 +722,7 @@ test "a ladder may round in some rules and not in others" with scenarios {
 
     """
   with_tool(() => {
-    expect label_of(ladder, "{viewer} {posts}") == CommandResult { stdout: rows }
+    expect run_with(ladder, "label a.ladder {viewer} {posts}") == CommandResult { stdout: rows }
   })
 }
 
@@ -744,7 +741,7 @@ test "a half goes to the greater number for a post from the future" with scenari
 
     """
   with_tool(() => {
-    expect label_of(ladder, "{viewer} {posts}") == CommandResult { stdout: rows }
+    expect run_with(ladder, "label a.ladder {viewer} {posts}") == CommandResult { stdout: rows }
   })
 }
 
@@ -766,8 +763,7 @@ test "trace follows rounded counts" with scenarios {
 
     """
   with_tool(() => {
-    write_file("a.ladder", ladder)
-    expect run_command("trace a.ladder --zone UTC --years 1 2026-01-10T12:00:00Z")
+    expect run_with(ladder, "trace a.ladder --zone UTC --years 1 2026-01-10T12:00:00Z")
       == CommandResult { stdout: output }
   })
 }
@@ -786,22 +782,23 @@ test "check finds a whole count that runs backward after a rounded one" with sce
 
     """
   with_tool(() => {
-    expect check_of(ladder, "-z UTC {posts}") == CommandResult { exit_code: 1, stdout: output }
+    expect run_with(ladder, "check a.ladder -z UTC {posts}")
+      == CommandResult { exit_code: 1, stdout: output }
   })
 }
 
 test "a count that can't be rounded is bad input, reported with its line" with scenarios {
-  options = "--zone UTC --now 2026-01-10T12:00:00Z 2026-01-10T11:00:00Z"
+  command = "label a.ladder --zone UTC --now 2026-01-10T12:00:00Z 2026-01-10T11:00:00Z"
   calendar = "when days < 30: recently\notherwise: \{months.rounded} months ago\n"
   in_a_test = "when minutes < 1: now\nwhen hours.rounded < 2: an hour ago\notherwise: earlier\n"
   both = "when minutes < 1: now\notherwise: \{hours.rounded}h (\{hours} whole)\n"
   exception = `a "means" test that equates two measures`
   with_tool(() => {
-    expect label_of(calendar, options)
+    expect run_with(calendar, command)
       == refusal("a.ladder:2: only seconds, minutes, hours, days and weeks can be rounded")
-    expect label_of(in_a_test, options)
+    expect run_with(in_a_test, command)
       == refusal("a.ladder:2: a test counts whole units: only a wording can round, or {exception}")
-    expect label_of(both, options)
+    expect run_with(both, command)
       == refusal("a.ladder:2: a rule can't show both hours.rounded and hours")
   })
 }
@@ -809,8 +806,8 @@ test "a count that can't be rounded is bad input, reported with its line" with s
 test "trace refuses a second zone, and doesn't pass a ladder that has a gap in the first"
     with scenarios {
   with_tool(() => {
-    write_file("a.ladder", "when calendar_days = 0: today\nwhen hours >= 6: earlier\n")
-    expect run_command("trace a.ladder --zone UTC --zone Asia/Tokyo 2027-01-07T23:30:00Z")
+    ladder = "when calendar_days = 0: today\nwhen hours >= 6: earlier\n"
+    expect run_with(ladder, "trace a.ladder --zone UTC --zone Asia/Tokyo 2027-01-07T23:30:00Z")
       == refusal("--zone was given twice (see --help)")
   })
 }
@@ -855,14 +852,9 @@ test "today, as the form for 0 calendar days, doesn't run backward after hours" 
   zones = "--zone UTC --zone America/New_York"
   posts = "--from 2027-11-06T00:00:00Z --until 2027-11-08T00:00:00Z --every 120 --years 1"
   with_tool(() => {
-    expect check_of(ladder, "{zones} {posts}")
+    expect run_with(ladder, "check a.ladder {zones} {posts}")
       == CommandResult { stdout: "Checked 24 posts in 2 zones for 1 year: 0 flaws\n" }
   })
-}
-
-fn faults_of(ladder: Str, posted: Str) -> CommandResult {
-  write_file("a.ladder", ladder)
-  run_command("trace a.ladder --zone UTC --years 1 --show faults {posted}")
 }
 
 test "a 0 that's shown, or a 0 in elapsed time, still runs backward" with scenarios {
@@ -886,7 +878,7 @@ test "a 0 that's shown, or a 0 in elapsed time, still runs backward" with scenar
 
     """
   with_tool(() => {
-    expect faults_of(ladder, "2027-01-04T08:00:00Z")
+    expect run_with(ladder, "{faults_trace} 2027-01-04T08:00:00Z")
       == CommandResult { exit_code: 1, stdout: output }
   })
 }
@@ -911,7 +903,7 @@ test "a means line finds rounded days that call yesterday's post 2 days old" wit
 
     """
   with_tool(() => {
-    expect faults_of(ladder, "2027-01-07T08:00:00Z")
+    expect run_with(ladder, "{faults_trace} 2027-01-07T08:00:00Z")
       == CommandResult { exit_code: 1, stdout: output }
   })
 }
@@ -923,7 +915,7 @@ test "a means line can't compare a rounded count with a number" with scenarios {
       means: days.rounded >= 2
     """
   with_tool(() => {
-    refused = faults_of(ladder, "2027-01-07T08:00:00Z")
+    refused = run_with(ladder, "{faults_trace} 2027-01-07T08:00:00Z")
     expect refused.exit_code == 2 and refused.stdout == ""
     expect refused.stderr.starts_with("ago: a.ladder:3: a test counts whole units")
   })
@@ -943,7 +935,7 @@ test "a rule for future posts is a fault below one that covers the future" with 
 
     """
   with_tool(() => {
-    expect faults_of(ladder, "2027-01-07T08:00:00Z")
+    expect run_with(ladder, "{faults_trace} 2027-01-07T08:00:00Z")
       == CommandResult { exit_code: 1, stdout: output }
   })
 }
@@ -969,7 +961,8 @@ test "check counts that as a flaw, and leaves other rules for future posts untes
 
     """
   with_tool(() => {
-    expect check_of(ladder, "--zone UTC {posts}") == CommandResult { exit_code: 1, stdout: output }
+    expect run_with(ladder, "check a.ladder --zone UTC {posts}")
+      == CommandResult { exit_code: 1, stdout: output }
   })
 }
 
@@ -978,7 +971,9 @@ test "a rule below one that covers the future can still win where clocks go back
   ladder = "when calendar_days < 1: today\nwhen seconds < 0: scheduled"
   posted = "2010-11-06T23:30:00-03:30"
   with_tool(() => {
-    expect label_of(ladder, "-z America/St_Johns --now 2010-11-07T00:00:30-02:30 {posted}")
-      == CommandResult { stdout: "{posted}\tscheduled\t2010-11-06T23:01:00-03:30\tline 2\n" }
+    expect run_with(
+      ladder,
+      "label a.ladder -z America/St_Johns --now 2010-11-07T00:00:30-02:30 {posted}",
+    ) == CommandResult { stdout: "{posted}\tscheduled\t2010-11-06T23:01:00-03:30\tline 2\n" }
   })
 }
