@@ -40,7 +40,7 @@ pub fn with_tool(scene: fn()) {
 }
 
 // Saves the ladder as a.ladder, for the command to name.
-pub fn run_with(ladder: Str, command: Str) -> CommandResult {
+pub fn run_with(ladder: Str, command: Str, input: Str = "") -> CommandResult {
   write_file("a.ladder", ladder)
-  run_command(command)
+  run_command(command, input: input)
 }

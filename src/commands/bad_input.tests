@@ -24,6 +24,17 @@ test "label refuses a bad file, zone or time with exit code 2" with scenarios {
   })
 }
 
+test "a bad time stops label, after the rows of the posts before it" with scenarios {
+  ladder = "when minutes < 5: new\nwhen hours < 2: new\notherwise: old\n"
+  command = "label a.ladder --zone UTC --now 2027-01-08T10:01:00Z"
+  input = "2027-01-08T10:00:00.25Z\n2027-01-08 noon\n2027-01-08T09:00:00Z\n"
+  row = "2027-01-08T10:00:00.250+00:00\tnew\t2027-01-08T12:00:00.250+00:00\tline 1\n"
+  refused = refusal("input line 2: {not_a_time("2027-01-08 noon")}")
+  with_tool(() => {
+    expect run_with(ladder, command, input) == CommandResult { ..refused, stdout: row }
+  })
+}
+
 test "trace needs a post, and years that fit" with scenarios {
   with_tool(() => {
     expect run_command("trace short") == refusal("there are no posts to trace")
@@ -114,7 +125,21 @@ test "trace refuses a second zone, and doesn't pass a ladder that has a gap in t
   })
 }
 
-// Rounding that a ladder can't have
+// Mistakes in a ladder
+
+test "a means line between plural forms is reported with its own line" with scenarios {
+  ladder = """
+    plural one: n = 1
+    otherwise:
+      one: a day ago
+      means: calendar_days = days
+      other: \{days} days ago
+    """
+  with_tool(() => {
+    expect run_with(ladder, "trace a.ladder --zone UTC 2027-01-08T10:00:00Z")
+      == refusal(`a.ladder:4: a "means" line goes below a rule, after any plural forms`)
+  })
+}
 
 test "a count that can't be rounded is bad input, reported with its line" with scenarios {
   command = "label a.ladder --zone UTC --now 2026-01-10T12:00:00Z 2026-01-10T11:00:00Z"

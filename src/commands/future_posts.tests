@@ -118,15 +118,21 @@ test "check counts a rule for future posts as a flaw only below one that covers 
   })
 }
 
-test "a rule below one that covers the future can still win where clocks go back over midnight"
+test "a rule below one that covers the future is a fault, though it wins where clocks go back"
     with scenarios {
-  ladder = "when calendar_days < 1: today\nwhen seconds < 0: scheduled"
+  ladder = "when calendar_days < 1: today\nwhen seconds < 0: scheduled\notherwise: earlier"
   posted = "2010-11-06T23:30:00-03:30"
+  label = "label a.ladder --zone America/St_Johns --now 2010-11-07T00:00:30-02:30 {posted}"
+  trace = "trace a.ladder --zone America/St_Johns --years 1 --show faults {posted}"
+  row = "{posted}\tscheduled\t2010-11-06T23:01:00-03:30\tline 2\n"
+  output = """
+    unused: line 2 is for posts from the future, but line 1 comes first
+    Traced 1 post for 1 year: 1 fault
+
+    """
   with_tool(() => {
-    expect run_with(
-      ladder,
-      "label a.ladder -z America/St_Johns --now 2010-11-07T00:00:30-02:30 {posted}",
-    ) == CommandResult { stdout: "{posted}\tscheduled\t2010-11-06T23:01:00-03:30\tline 2\n" }
+    expect run_with(ladder, label) == CommandResult { stdout: row }
+    expect run_with(ladder, trace) == CommandResult { exit_code: 1, stdout: output }
   })
 }
 

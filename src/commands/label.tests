@@ -33,6 +33,44 @@ test "a post in a gap is shown with the gap's end, and the exit code is 1" with 
   })
 }
 
+test "the posts after one in a gap are labeled too" with scenarios {
+  command = "label short --zone America/New_York --now 2027-03-14T23:30:00-04:00"
+  input = "2027-03-13T05:00:00Z\n\n2027-03-14T06:00:00Z\n2027-03-13T04:59:59Z\n"
+  rows = """
+    2027-03-13T00:00:00-05:00\tyesterday\t2027-03-15T00:00:00-04:00\tline 2
+    2027-03-14T01:00:00-05:00\t(gap)\t2027-03-15T00:00:00-04:00\tno rule
+    2027-03-12T23:59:59-05:00\tearlier\tnever\tline 3
+
+    """
+  with_tool(() => {
+    expect run_command(command, input: input) == CommandResult { exit_code: 1, stdout: rows }
+  })
+}
+
+test "a wording shows the post's date and time, by the ladder's settings" with scenarios {
+  ladder = """
+    week starts: sunday
+    weekday names: Mon, Tue, Wed, Thu, Fri, Sat, Sun
+    month names: Jan, Feb, Mar, Apr, May, Jun, Jul, Aug, Sep, Oct, Nov, Dec
+    when calendar_weeks = 0: \{posted.weekday} \{posted.time}
+    when months < 1: \{posted.day} \{posted.month}
+    when calendar_years = 0: \{months}mo
+    otherwise: \{posted.year}
+    """
+  viewer = "--zone Europe/Berlin --now 2027-02-28T12:00:00+01:00"
+  posts = "2027-02-27T23:05:00Z 2027-01-31T11:00:00Z 2027-01-28T17:00:00Z 2026-12-31T22:59:59Z"
+  rows = """
+    2027-02-28T00:05:00+01:00\tSun 00:05\t2027-03-07T00:00:00+01:00\tline 4
+    2027-01-31T12:00:00+01:00\t31 Jan\t2027-03-01T00:00:00+01:00\tline 5
+    2027-01-28T18:00:00+01:00\t1mo\t2027-03-28T00:00:00+01:00\tline 6
+    2026-12-31T23:59:59+01:00\t2026\tnever\tline 7
+
+    """
+  with_tool(() => {
+    expect run_with(ladder, "label a.ladder {viewer} {posts}") == CommandResult { stdout: rows }
+  })
+}
+
 test "a row is the same even where the label's words are untrue" with scenarios {
   command = "label a.ladder --zone America/New_York --now 2026-03-09T12:00:00-04:00"
   row = "2026-03-07T23:30:00-05:00\tyesterday\t2026-03-10T00:30:00-04:00\tline 3\n"

@@ -225,6 +225,73 @@ test "a 0 that's shown, or a 0 in elapsed time, runs backward" with scenarios {
   })
 }
 
+test "clocks that go back over midnight make today run backward" with scenarios {
+  ladder = "when calendar_days = 0: today\nwhen calendar_days = 1: yesterday\notherwise: earlier"
+  command = "trace a.ladder --zone America/St_Johns --years 1 --show labels"
+  output = """
+    Posted 2010-11-06T12:00:00-02:30, traced until 2011-11-06T11:00:00-03:30
+      2010-11-06T12:00:00-02:30  line 1    today
+      2010-11-07T00:00:00-02:30  line 2    yesterday
+      2010-11-06T23:01:00-03:30  line 1    today
+      2010-11-07T00:00:00-03:30  line 2    yesterday
+      2010-11-08T00:00:00-03:30  line 3    earlier
+    backward: at 2010-11-06T23:01:00-03:30, "today" (line 1) comes after "yesterday" (line 2)
+
+    Traced 1 post for 1 year: 1 fault
+
+    """
+  with_tool(() => {
+    expect run_with(ladder, "{command} 2010-11-06T12:00:00-02:30")
+      == CommandResult { exit_code: 1, stdout: output }
+  })
+}
+
+test "hours that are worded as minutes are one fault, though each of them comes back"
+    with scenarios {
+  ladder = """
+    when minutes < 60: \{minutes} min
+    when hours < 24: \{hours} min
+    otherwise: earlier
+    """
+  output = """
+    Posted 2027-01-08T10:00:00+00:00, traced until 2028-01-08T10:00:00+00:00
+      2027-01-08T10:00:00+00:00  line 1    0 min ... 59 min
+      2027-01-08T11:00:00+00:00  line 2    1 min ... 23 min
+      2027-01-09T10:00:00+00:00  line 3    earlier
+    backward: at 2027-01-08T11:00:00+00:00, "1 min" (line 2) comes back after "59 min" (line 1)
+
+    Traced 1 post for 1 year: 1 fault
+
+    """
+  with_tool(() => {
+    expect run_with(ladder, "trace a.ladder --zone UTC --years 1 2027-01-08T10:00:00Z")
+      == CommandResult { exit_code: 1, stdout: output }
+  })
+}
+
+test "a plural form's words come back under their own rule, in a trace from 29 February"
+    with scenarios {
+  ladder = """
+    plural one: n = 1
+    when days = 3: a while ago
+    when days < 30:
+      one: 5d
+      other: \{days}d
+    """
+  output = """
+    Posted 2028-02-29T12:00:00+00:00, traced until 2029-02-28T12:00:00+00:00
+    gap: no rule matches from 2028-03-30T12:00:00+00:00 until the trace ends
+    backward: at 2028-03-05T12:00:00+00:00, "5d" (line 3) comes back after "4d" (line 3)
+
+    Traced 1 post for 1 year: 2 faults
+
+    """
+  with_tool(() => {
+    expect run_with(ladder, "{faults_trace} 2028-02-29T12:00:00Z")
+      == CommandResult { exit_code: 1, stdout: output }
+  })
+}
+
 // Untrue words
 
 test "trace reports words that are untrue" with scenarios {
