@@ -1,4 +1,4 @@
-import ./helpers { instant, zone_named }
+import ./helpers { in_trace, instant }
 import ./ladder_file
 import ./samples
 
@@ -8,12 +8,10 @@ fn reversals(
   zone_name: Str = "America/New_York",
   posted: Str = "2026-03-07T23:30:00-05:00",
 ) -> List<Text> {
-  ladder = ladder_file.parse(lines.join("\n"))
-  viewer = zone_named(zone_name)
-  post = ladder.post(instant(posted), viewer)
-  end = clock.years_after(post.at, 5) else panic("out of range")
-  find(ladder, post, timeline.stretches(ladder, post, end))
-    .map(found => "{found.earlier.text}, {found.label.text}: {found.kind}")
+  in_trace(lines, zone_name, posted, 5, (ladder, post, stretches) => {
+    find(ladder, post, stretches)
+      .map(found => "{found.earlier.text}, {found.label.text}: {found.kind}")
+  })
 }
 
 test "a count that falls runs backward" {

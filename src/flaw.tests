@@ -1,14 +1,11 @@
-import ./helpers { instant, zone_named }
-import ./ladder_file
+import ./helpers { in_trace }
 
 // The flaws in the first year of a post that's made half an hour before midnight, in order.
 fn flaws_in(lines: [Str]) -> List<Flaw> {
-  ladder = ladder_file.parse(lines.join("\n"))
-  viewer = zone_named("UTC")
-  post = ladder.post(instant("2026-01-10T23:30:00Z"), viewer)
-  stretches = timeline.stretches(ladder, post, instant("2027-01-10T23:30:00Z"))
-  flaws = find(ladder, post, stretches, backward.find(ladder, post, stretches))
-  flaws.keys().sorted_by(flaw => flaw.rank())
+  in_trace(lines, "UTC", "2026-01-10T23:30:00Z", 1, (ladder, post, stretches) => {
+    flaws = find(ladder, post, stretches, backward.find(ladder, post, stretches))
+    flaws.keys().sorted_by(flaw => flaw.rank())
+  })
 }
 
 test "gaps go by the rule that won just before" {

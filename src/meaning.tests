@@ -1,15 +1,14 @@
-import ./helpers { instant, zone_named }
+import ./helpers { in_trace, instant, zone_named }
 import ./ladder_file
 
 // The untrue periods in a post's first year.
 fn periods(lines: [Str], zone_name: Str, posted: Str) -> List<Text> {
-  ladder = ladder_file.parse(lines.join("\n"))
-  viewer = zone_named(zone_name)
-  post = ladder.post(instant(posted), viewer)
-  end = clock.years_after(post.at, 1) else panic("out of range")
-  untruths(ladder, post, timeline.stretches(ladder, post, end)).map(period => {
-    until: Text = if period.until == end { "the end" } else { clock.format(viewer, period.until) }
-    "line {ladder.rules[period.rule].line}: {clock.format(viewer, period.from)} to {until}"
+  in_trace(lines, zone_name, posted, 1, (ladder, post, stretches) => {
+    untruths(ladder, post, stretches).map(period => {
+      is_at_end = period.until == stretches.last()?.until
+      until: Text = if is_at_end { "the end" } else { clock.format(post.viewer, period.until) }
+      "line {ladder.rules[period.rule].line}: {clock.format(post.viewer, period.from)} to {until}"
+    })
   })
 }
 

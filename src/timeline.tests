@@ -1,14 +1,11 @@
-import ./helpers { instant, zone_named }
-import ./ladder_file
+import ./helpers { in_trace }
 
-// Each stretch of the post's first ten years, as its start and its winner's line.
+// Each stretch of the post's first twenty years, as its start and its winner's line.
 fn outline(source: Str, zone_name: Str, posted: Str) -> List<Text> {
-  ladder = ladder_file.parse(source)
-  viewer = zone_named(zone_name)
-  post = ladder.post(instant(posted), viewer)
-  stretches(ladder, post, post.at + 3653 * clock.micros_per_day).map(stretch => {
-    "{clock.format(viewer, stretch.from)} {stretch.winner.map(index => "rule {index + 1}") else "gap"}"
-  })
+  in_trace([source], zone_name, posted, 20, (_ladder, post, found) => found.map(stretch => {
+    winner = stretch.winner.map(index => "rule {index + 1}") else "gap"
+    "{clock.format(post.viewer, stretch.from)} {winner}"
+  }))
 }
 
 test "a gap of one microsecond is found" {
