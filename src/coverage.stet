@@ -1,5 +1,6 @@
 // Judges a ladder's rules over many traces together.
 import ./clock { Instant }
+import ./future
 import ./ladder { Ladder }
 import ./post { Post }
 import ./report
@@ -37,8 +38,8 @@ spec fn is_unused(ladder: Ladder, index: Int, traces: [Trace]) -> Bool {
   rule = ladder.rules.get(index) else return false
   has_won = any trace in traces { wins(ladder, index, trace.post, trace.end) }
   was_reached = any trace in traces { ever_matches(rule, trace.post, trace.end) }
-  is_covered = any earlier in 0..index { ladder.rules[earlier].allows_every_future_count() }
-  not has_won and (was_reached or is_covered or not rule.needs_a_negative_count())
+  is_covered = any earlier in 0..index { future.is_cover(ladder.rules[earlier]) }
+  not has_won and (was_reached or is_covered or not future.needs_a_negative_count(rule))
 }
 
 pub spec fn Coverage.unused_count(self) -> Int {
@@ -63,7 +64,7 @@ pub fn Coverage.add(edit self, post: Post, end: Instant, stretches: [Stretch]) {
 pub fn Coverage.report_unused<E>(self, print: fn([u8]) fails E) -> Int fails E {
   claim if succeeds { result == @unused_count() }
 
-  first_cover = @ladder.future_cover()
+  first_cover = future.first_cover(@ladder)
   var fault_count = 0
   for index, usage in @usages {
     cover = if first_cover is some(first) and first < index { first_cover } else { none }

@@ -58,70 +58,6 @@ pub spec fn Rule.allows(self, measure: Measure, count: Threshold) -> Bool {
   every test in @tests { test.measure != measure or test.allows(count) }
 }
 
-// Whether one of its tests passes only for negative counts.
-pub spec fn Rule.needs_a_negative_count(self) -> Bool {
-  any test in @tests {
-    every count: Threshold { count < 0 or not test.allows(count) }
-  }
-}
-
-pub fn Rule.is_for_future_posts(self) -> Bool {
-  claim result == @needs_a_negative_count()
-
-  @tests.any(test => test.is_only_negative())
-}
-
-fn Test.is_only_negative(self) -> Bool {
-  claim result == every count: Threshold { count < 0 or not @allows(count) }
-
-  least = max(@from else 0, 0)
-  @below is some(below) and below <= least
-}
-
-pub spec fn Rule.allows_every_future_count(self) -> Bool {
-  every test in @tests { test.allows_every_future_count() }
-}
-
-// Whether it passes for every negative count, and for 0 too unless it's in elapsed time.
-spec fn Test.allows_every_future_count(self) -> Bool {
-  (every count: Int { count >= 0 or @allows(count) })
-    and (@measure is :seconds | :minutes | :hours | :days | :weeks or @allows(0))
-}
-
-// Returns the position of the first rule that covers the future.
-pub fn Ladder.future_cover(self) -> Size? {
-  claim if result is some(cover) {
-    cover < @rules.size and @rules[cover].allows_every_future_count()
-  }
-
-  claim every earlier in 0..(result else @rules.size) {
-    not @rules[earlier].allows_every_future_count()
-  }
-
-  @rules.find_where(rule => rule.tests.all(test => test.covers_the_future()))
-}
-
-fn Test.covers_the_future(self) -> Bool {
-  claim result == @allows_every_future_count()
-
-  prove if @from is some(from) { not @allows(min(from, 0) - 1) }
-  prove if @below is some(below) and below < 0 { not @allows(-1) }
-
-  // On the calendar, a post from later today is 0 units old.
-  greatest = if @measure.is_elapsed { -1 } else { 0 }
-  @from is none and (@below is not some(below) or greatest < below)
-}
-
-// Nobody is told that a rule is hidden if a reader could see it, before the post or after, unless
-// the clocks go back over midnight between the two.
-pub proof fn never_wins_below_the_cover(ladder: Ladder, index: Size, post: Post, now: Instant) {
-  require ladder.future_cover() is some(cover) and cover < index < ladder.rules.size
-  require ladder.rules[index].is_for_future_posts()
-  require clock.day_at(post.viewer, min(post.at, now))
-    <= clock.day_at(post.viewer, max(post.at, now))
-  claim ladder.winner(post, now) != index
-}
-
 pub fn Test.passes(self, post: Post, now: Instant) -> Bool {
   claim result == @allows(post.count(@measure, now))
 

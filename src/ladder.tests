@@ -1,6 +1,5 @@
 import ./counter { Counter }
 import ./helpers { instant, zone_named }
-import ./ladder_file
 
 fn fixed(test: Test, words: Str) -> Rule {
   Rule { line: 1, tests: [test], wording: Wording { counter: none, other: [:literal(words)] } }
@@ -86,15 +85,4 @@ test "a rounded label expires at the half, while its rule's test counts whole un
 
 test "an empty ladder is one endless gap" {
   expect history([], "Europe/Berlin", "2026-01-01T00:00:00Z") == ["2026-01-01T01:00:00+01:00 gap"]
-}
-
-fn covers(head: Str) -> Bool { ladder_file.parse("{head}: words").future_cover() == 0 }
-
-test "a rule covers the future if each test allows every negative count, and on the calendar 0" {
-  measure = each(Measure.all)
-  is_elapsed = measure is :seconds | :minutes | :hours | :days | :weeks
-  expect covers("otherwise") and covers("when {measure.name} < 1")
-  expect covers("when {measure.name} < 0") == is_elapsed
-  expect covers("when seconds < 60 and {measure.name} <= -1") == is_elapsed
-  expect not covers("when {measure.name} {each("< -1", "= -5..5", ">= -999999999999")}")
 }

@@ -2,6 +2,7 @@
 import ./backward { Reversal }
 import ./clock { Deadline, Instant }
 import ./flaw { Flaw }
+import ./future
 import ./ladder { Ladder }
 import ./meaning { Untruth }
 import ./plan { Plan }
@@ -76,7 +77,7 @@ pub fn unused(ladder: Ladder, index: Size, usage: Usage, cover: Size?) -> Text? 
 
   rule = rule_name(ladder, index)
   match usage {
-    :never_matched if not ladder.rules[index].is_for_future_posts() =>
+    :never_matched if not future.is_for_future_posts(ladder.rules[index]) =>
       "unused: {rule} never matches during the trace"
     :never_matched if cover is not none =>
       "unused: {rule} is for posts from the future, but {rule_name(ladder, cover)} comes first"

@@ -1,5 +1,6 @@
 // Which of a ladder's rules the traced posts have used.
 import ./clock { Instant }
+import ./future
 import ./ladder { Ladder, Rule }
 import ./post { Post }
 import ./timeline { Stretch, is_timeline }
@@ -14,7 +15,7 @@ pub type Usage =
 // excuse if there's a `cover`, which is a rule above it that covers the future.
 pub fn Usage.is_fault(self, rule: Rule, cover: Size?) -> Bool {
   match self {
-    :never_matched => not rule.is_for_future_posts() or cover is not none
+    :never_matched => not future.is_for_future_posts(rule) or cover is not none
     :hidden(_) => true
     :used => false
   }
