@@ -6,6 +6,7 @@ import ./post { Post }
 import ./report
 import ./timeline { Stretch, is_timeline }
 import ./usage { Usage, ever_matches, loses_to, wins }
+import ./verdict
 
 pub type Coverage {
   pub readonly ladder: read Ladder,
@@ -64,13 +65,11 @@ pub fn Coverage.add(edit self, post: Post, end: Instant, stretches: [Stretch]) {
 pub fn Coverage.report_unused<E>(self, print: fn([u8]) fails E) -> Int fails E {
   claim if succeeds { result == @unused_count() }
 
-  first_cover = future.first_cover(@ladder)
   var fault_count = 0
-  for index, usage in @usages {
-    cover = if first_cover is some(first) and first < index { first_cover } else { none }
-    line = report.unused(@ladder, index, usage, cover) else continue
+  for index, verdict in verdict.judge(@ladder, @usages) {
+    line = report.unused(@ladder, index, verdict) else continue
     print("{line}\n")
-    if usage.is_fault(@ladder.rules[index], cover) { fault_count += 1 }
+    if verdict.is_fault() { fault_count += 1 }
   }
 
   fault_count

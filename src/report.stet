@@ -2,13 +2,12 @@
 import ./backward { Reversal }
 import ./clock { Deadline, Instant }
 import ./flaw { Flaw }
-import ./future
 import ./ladder { Ladder }
 import ./meaning { Untruth }
 import ./plan { Plan }
 import ./post { Post }
 import ./timeline { Stretch }
-import ./usage { Usage }
+import ./verdict { Verdict }
 
 // The post, its label, the label's expiry and the rule that gave it, with tabs between them.
 pub fn label_row(ladder: Ladder, post: Post, now: Instant) -> Text {
@@ -71,21 +70,20 @@ pub fn reversal(ladder: Ladder, post: Post, found: Reversal) -> Text {
   "backward: at {clock.format(post.viewer, found.label.at)}, {label} {verb} {earlier}"
 }
 
-// Returns none for a rule that was used. `cover` is the first rule above it that covers the future.
-pub fn unused(ladder: Ladder, index: Size, usage: Usage, cover: Size?) -> Text? {
-  claim (result is none) == (usage is :used)
+// Returns none for a rule that was used.
+pub fn unused(ladder: Ladder, index: Size, verdict: Verdict) -> Text? {
+  claim (result is none) == (verdict is :used)
 
-  rule = rule_name(ladder, index)
-  match usage {
-    :never_matched if not future.is_for_future_posts(ladder.rules[index]) =>
-      "unused: {rule} never matches during the trace"
-    :never_matched if cover is not none =>
-      "unused: {rule} is for posts from the future, but {rule_name(ladder, cover)} comes first"
-    :never_matched => "untested: {rule} is only for posts from the future"
-    :hidden(winner) =>
-      "unused: {rule} matches, but never wins; {rule_name(ladder, winner)} comes first"
-    :used => none
+  reason: Text = match verdict {
+    :used => return none
+    :untested => "is only for posts from the future"
+    :covered(cover) => "is for posts from the future, but {rule_name(ladder, cover)} comes first"
+    :never_matched => "never matches during the trace"
+    :hidden(winner) => "matches, but never wins; {rule_name(ladder, winner)} comes first"
   }
+
+  kind = if verdict.is_fault() { "unused" } else { "untested" }
+  "{kind}: {rule_name(ladder, index)} {reason}"
 }
 
 pub fn summary(fault_count: Int, post_count: Int, years: Int) -> Text {

@@ -1,6 +1,5 @@
 // Which of a ladder's rules the traced posts have used.
 import ./clock { Instant }
-import ./future
 import ./ladder { Ladder, Rule }
 import ./post { Post }
 import ./timeline { Stretch, is_timeline }
@@ -10,16 +9,6 @@ pub type Usage =
   // It matched, but never won. This is the rule that beat it the first time.
   | hidden(winner: Size)
   | used
-
-// A trace begins at the post, so it can't be expected to reach a rule for future posts. That's no
-// excuse if there's a `cover`, which is a rule above it that covers the future.
-pub fn Usage.is_fault(self, rule: Rule, cover: Size?) -> Bool {
-  match self {
-    :never_matched => not future.is_for_future_posts(rule) or cover is not none
-    :hidden(_) => true
-    :used => false
-  }
-}
 
 // Whether the rule at `index` gives the post its label at some instant before `end`.
 pub spec fn wins(ladder: Ladder, index: Int, post: Post, end: Int) -> Bool {
