@@ -1,16 +1,12 @@
-// Finds labels that run backward. That goes by the age that a reader takes from the words, and not
-// by the true age: "2 days ago" reads as two or three days, even for a post that's 25 hours old.
+// Finds labels that run backward, by the age that reading.stet takes their words for.
 import ./clock { Instant }
-import ./ladder { Ladder, Rule }
-import ./narrowing { is_left }
-import ./post { Measure, Post, Threshold }
+import ./ladder { Ladder }
+import ./post { Post }
+import ./reading { Ages }
 import ./repeats { says, words_at }
 import ./timeline { Stretch, is_timeline, is_true_to, is_turn, never_falls }
 
 part proofs/backward
-
-// The ages, in seconds, that a label suggests. A missing end is unbounded.
-data Ages { from: i128? = none, below: i128? = none }
 
 // A label that was shown at an instant, and the position of its rule.
 pub type Label {
@@ -264,91 +260,7 @@ fn label_at(ladder: Ladder, rule: Size, post: Post, now: Instant) -> Label {
     at: now,
     text: ladder.rules[rule].label(post, now),
     rule,
-    ages: ages(ladder.rules[rule], ladder.rules[..rule], post, now),
-  }
-}
-
-fn ages(rule: Rule, above: [Rule], post: Post, now: Instant) -> Ages {
-  claim never panics
-
-  // "2 days ago" reads as two days and less than three, and a count of 0 as no time at all, except
-  // in words like "today". A reader can't tell whether the count was rounded.
-  claim if rule.wording.counter is some(counter) {
-    count = counter.count(post, now)
-    measure = counter.measure
-    is_like_today = measure is :calendar_days | :calendar_weeks | :calendar_months | :calendar_years
-      and every piece in rule.wording.pieces_for(0) { piece is not :count(_) }
-    result.from is some(from)
-      and from == count * measure.seconds_long
-      and result.below is some(below)
-      and below == from + if count == 0 and not is_like_today { 1 } else { measure.seconds_long }
-  } else {
-    result == ages_by_tests(rule, above)
-  }
-
-  counter = rule.wording.counter else return ages_by_tests(rule, above)
-  count = i128(counter.count(post, now))
-  measure = counter.measure
-
-  // "0 months ago" reads as no time at all, but "this month" as anything up to a month.
-  if count == 0 and not (measure.counts_turns and rule.wording.leaves_out(0)) {
-    return Ages { from: 0, below: 1 }
-  }
-
-  Ages { from: count * measure.seconds_long, below: (count + 1) * measure.seconds_long }
-}
-
-spec fn Ages.has(self, seconds: Int) -> Bool {
-  (@from is not some(from) or from <= seconds) and (@below is not some(below) or seconds < below)
-}
-
-spec fn Ages.is_in_whole(self, measure: Measure) -> Bool {
-  (@from else 0) % measure.seconds_long == 0 and (@below else 0) % measure.seconds_long == 0
-}
-
-// Whether the ages run from the least count that's left to the rule to the greatest. If none is
-// left, they're those that its own tests allow.
-spec fn Ages.is_reading_of(self, measure: Measure, rule: Rule, above: [Rule]) -> Bool {
-  is_any_left = any count: Threshold { is_left(count, measure, rule, above) }
-  every count: Threshold {
-    @has(count * measure.seconds_long)
-      == if is_any_left {
-        (any low: Threshold { low <= count and is_left(low, measure, rule, above) })
-          and any high: Threshold { count <= high and is_left(high, measure, rule, above) }
-      } else {
-        rule.allows(measure, count)
-      }
-  }
-}
-
-// Words with no count, such as "yesterday", mean what the rule's tests in its largest unit say,
-// less what the rules above it take.
-fn ages_by_tests(rule: Rule, above: [Rule]) -> Ages {
-  claim never panics
-  claim if rule.tests.is_empty() { result == Ages {} }
-  claim every largest in rule.tests {
-    if every test in rule.tests { Int(test.measure) <= Int(largest.measure) } {
-      result.is_reading_of(largest.measure, rule, above) and result.is_in_whole(largest.measure)
-    }
-  }
-
-  measure = rule.tests.max_by(test => Int(test.measure))?.measure else return Ages {}
-  if narrowing.counts_left(measure, rule, above) is some(left) {
-    from = i128(left.first) * measure.seconds_long
-    if left.last == narrowing.endless { return Ages { from } }
-    return Ages { from, below: i128(left.last + 1) * measure.seconds_long }
-  }
-
-  tests = rule.tests.filter(test => test.measure == measure)
-  Ages {
-    from: tests
-      .filter_map(test => test.from)
-      .max()
-      .map(count => i128(count) * measure.seconds_long),
-    below: tests
-      .filter_map(test => test.below)
-      .min()
-      .map(count => i128(count) * measure.seconds_long),
+    ages: reading.ages(ladder.rules[rule], ladder.rules[..rule], post, now),
   }
 }
 
@@ -356,7 +268,7 @@ fn ages_by_tests(rule: Rule, above: [Rule]) -> Ages {
 
 spec fn ages_at(ladder: Ladder, post: Post, at: Instant) -> Ages {
   winner = ladder.winner(post, at) else return Ages {}
-  ages(ladder.rules[winner], ladder.rules[..winner], post, at)
+  reading.ages(ladder.rules[winner], ladder.rules[..winner], post, at)
 }
 
 spec fn is_shown(ladder: Ladder, post: Post, label: Label) -> Bool {

@@ -62,12 +62,6 @@ proof fn ages_with_its_count(
 
   claim has_aged(ladder, post, earlier, later)
 
-  prove ages_at(ladder, post, later) == ages(rule, above, post, later)
-  if rule.wording.counter is none
-      and rule.tests.max_by(test => Int(test.measure)) is some(largest) {
-    // The words read as some age, and so not as younger than themselves.
-    spec left = narrowing.counts_left(largest.measure, rule, above)
-    spec count = left?.first else post.count(largest.measure, later)
-    prove ages_by_tests(rule, above).has(count * largest.measure.seconds_long)
-  }
+  prove ages_at(ladder, post, later) == reading.ages(rule, above, post, later)
+  reading.reads_as_some_age(rule, above, post, later)
 }
