@@ -4,7 +4,7 @@ import ./ladder { Ladder }
 import ./post { Post }
 import ./reading { Ages }
 import ./repeats { says, words_at }
-import ./timeline { Stretch, is_timeline, is_true_to, is_turn, never_falls }
+import ./timeline { Stretch, is_steady, is_timeline, is_true_to }
 
 part proofs/backward
 
@@ -73,7 +73,7 @@ fn reversal_in(
   oldest: Label?,
 ) -> Reversal? {
   proved require is_timeline(past, ladder, post, stretch.from)
-  proved require is_true_to(ladder, post, stretch), never_falls(ladder, post, stretch)
+  proved require is_steady(ladder, post, stretch)
   proved require is_latest(previous, ladder, post, stretch.from)
   proved require if oldest is some(label) {
     is_shown(ladder, post, label) and label.at < stretch.from
@@ -129,7 +129,7 @@ fn add_repeats(
   stretch: Stretch,
   previous: Label?,
 ) {
-  proved require is_timeline(past, ladder, post, stretch.from), is_turn(ladder, post, stretch)
+  proved require is_timeline(past, ladder, post, stretch.from), is_steady(ladder, post, stretch)
   proved require is_latest(previous, ladder, post, stretch.from)
   proved require every found in reversals {
     found.label.at < stretch.until and is_real(ladder, post, found)
@@ -174,7 +174,7 @@ fn next_repeat(
   previous: Label?,
   since: Instant,
 ) -> Reversal? {
-  proved require is_timeline(past, ladder, post, stretch.from), is_turn(ladder, post, stretch)
+  proved require is_timeline(past, ladder, post, stretch.from), is_steady(ladder, post, stretch)
   proved require is_latest(previous, ladder, post, stretch.from), post.at <= since < stretch.until
   claim if result is some(found) {
     since < found.label.at and stretch.has(found.label.at) and is_real(ladder, post, found)

@@ -3,7 +3,7 @@ import ./clock { Instant }
 import ./counter { Counter }
 import ./ladder { Ladder, Rule }
 import ./post { Count, Post }
-import ./timeline { Stretch, is_timeline, is_turn }
+import ./timeline { Stretch, is_steady, is_timeline }
 
 // The words of the post's label at an instant, or none in a gap.
 pub spec fn words_at(ladder: Ladder, post: Post, at: Instant) -> [u8]? {
@@ -37,7 +37,7 @@ pub fn first_seen_before(
   stretch: Stretch,
 ) -> Instant? {
   spec end = timeline.end_of(past, post)
-  proved require is_timeline(past, ladder, post, end), is_turn(ladder, post, stretch)
+  proved require is_timeline(past, ladder, post, end), is_steady(ladder, post, stretch)
   proved require post.at <= since
   claim if result is some(at) {
     stretch.has(at) and any earlier: Instant {
@@ -64,7 +64,7 @@ pub fn first_seen_before(
 
 // Returns the first instant at which the stretch's label changes to words that it has already had.
 pub fn first_within(ladder: Ladder, post: Post, stretch: Stretch) -> Instant? {
-  proved require is_turn(ladder, post, stretch)
+  proved require is_steady(ladder, post, stretch)
   claim if result is some(at) {
     stretch.has(at) and repeats_within(ladder, post, stretch, at)
   }
@@ -115,7 +115,7 @@ fn may_repeat(rule: Rule, post: Post, now: Instant) -> Bool {
 // Returns the first instant of `stretch` whose words `other` has too. It goes through the labels of
 // whichever has fewer.
 fn first_shared(ladder: Ladder, post: Post, stretch: Stretch, other: Stretch) -> Instant? {
-  proved require is_turn(ladder, post, stretch), is_turn(ladder, post, other)
+  proved require is_steady(ladder, post, stretch), is_steady(ladder, post, other)
   claim if result is some(at) { stretch.has(at) and is_shared(ladder, post, other, at) }
   claim every at: Instant {
     if stretch.has(at) and is_shared(ladder, post, other, at) { is_by(result, at) }
@@ -196,7 +196,7 @@ fn next_count(rule: Rule, post: Post, stretch: Stretch, now: Instant) -> Instant
 // Returns the stretch's first instant at which the label is `text`. A stretch can have billions of
 // labels, so this only looks at the counts that could give those words.
 fn first_shown(ladder: Ladder, post: Post, stretch: Stretch, text: Str) -> Instant? {
-  proved require is_turn(ladder, post, stretch)
+  proved require is_steady(ladder, post, stretch)
   claim if result is some(at) { stretch.has(at) and says(ladder, post, at, text) }
   claim every at: Instant {
     if stretch.has(at) and says(ladder, post, at, text) { is_by(result, at) }

@@ -40,13 +40,12 @@ pub fn stretches(ladder: Ladder, post: Post, end: Deadline) -> List<Stretch> {
 
 // All that a search of the stretches relies on.
 pub spec fn is_timeline(found: [Stretch], ladder: Ladder, post: Post, end: Int) -> Bool {
-  covers(found, post.at, end) and every stretch in found {
-    is_true_to(ladder, post, stretch) and never_falls(ladder, post, stretch)
-  }
+  covers(found, post.at, end) and every stretch in found { is_steady(ladder, post, stretch) }
 }
 
-// All that a search of one stretch relies on.
-pub spec fn is_turn(ladder: Ladder, post: Post, stretch: Stretch) -> Bool {
+// Whether the stretch's rule wins all through it, and its count never falls. That's all that a
+// search of one stretch relies on.
+pub spec fn is_steady(ladder: Ladder, post: Post, stretch: Stretch) -> Bool {
   is_true_to(ladder, post, stretch) and never_falls(ladder, post, stretch)
 }
 
@@ -71,7 +70,7 @@ pub spec fn is_true_to(ladder: Ladder, post: Post, stretch: Stretch) -> Bool {
   }
 }
 
-pub spec fn never_falls(ladder: Ladder, post: Post, stretch: Stretch) -> Bool {
+spec fn never_falls(ladder: Ladder, post: Post, stretch: Stretch) -> Bool {
   winner = stretch.winner else return true
   rule = ladder.rules.get(winner) else return false
   every earlier: Instant, later: Instant {
@@ -84,8 +83,7 @@ pub spec fn never_falls(ladder: Ladder, post: Post, stretch: Stretch) -> Bool {
 // Returns a stretch that begins at `from`, which may be shorter than it could be.
 fn step(ladder: Ladder, post: Post, from: Instant, end: Deadline) -> Stretch {
   require from < end
-  claim result.from == from and result.until <= end and is_true_to(ladder, post, result)
-  claim never_falls(ladder, post, result)
+  claim result.from == from and result.until <= end and is_steady(ladder, post, result)
 
   winner = ladder.winner(post, from)
   var until = min(end, ladder.same_matches_until(post, from))

@@ -38,7 +38,7 @@ spec fn has_aged(ladder: Ladder, post: Post, earlier: Instant, later: Instant) -
 
 // This is why one look at each stretch is enough.
 proof fn only_gets_older(ladder: Ladder, post: Post, stretch: Stretch) {
-  require is_true_to(ladder, post, stretch), never_falls(ladder, post, stretch)
+  require is_steady(ladder, post, stretch)
   claim every earlier: Instant, later: Instant {
     if stretch.from <= earlier <= later < stretch.until { has_aged(ladder, post, earlier, later) }
   } by {
