@@ -1,4 +1,6 @@
-// Finds labels that run backward, by the age that reading.stet takes their words for.
+// Finds labels that run backward, by the age that reading.stet takes their words for. A
+// step back is a label that reads as younger than an earlier one. A comeback is one whose words
+// were shown before, with others in between.
 import ./clock { Instant }
 import ./ladder { Ladder }
 import ./post { Post }
@@ -22,7 +24,7 @@ pub type Kind = reads_younger | comes_back
 pub data Reversal { kind: Kind, earlier: Label, label: Label }
 
 // Within a stretch a label only gets older, so only the first new label of each can be a step back.
-// Any of its labels can repeat earlier words.
+// Any of its labels can be a comeback.
 pub fn find(ladder: Ladder, post: Post, stretches: [Stretch]) -> List<Reversal> {
   spec end = timeline.end_of(stretches, post)
   proved require is_timeline(stretches, ladder, post, end)
@@ -30,8 +32,8 @@ pub fn find(ladder: Ladder, post: Post, stretches: [Stretch]) -> List<Reversal> 
   // All that's reported really happens, and nothing that happens is missed.
   claim every found in result { found.label.at < end and is_real(ladder, post, found) }
   claim has_every_step_back(result, ladder, post, end)
-  claim has_every_return(result, ladder, post, end)
-  claim has_every_repeat(result, ladder, post, end)
+  claim has_every_comeback_unless_older(result, ladder, post, end)
+  claim has_fault_for_every_comeback(result, ladder, post, end)
 
   var reversals = List<Reversal>(), previous: Label? = none, oldest: Label? = none
   for index, stretch in stretches {
@@ -39,21 +41,19 @@ pub fn find(ladder: Ladder, post: Post, stretches: [Stretch]) -> List<Reversal> 
 
     invariant every found in reversals { found.label.at < done and is_real(ladder, post, found) }
     invariant has_every_step_back(reversals, ladder, post, done)
-    invariant has_every_return(reversals, ladder, post, done)
-    invariant has_every_repeat(reversals, ladder, post, done)
+    invariant has_the_comebacks(reversals, ladder, post, done)
     invariant is_latest(previous, ladder, post, done)
     invariant is_oldest(oldest, reversals, ladder, post, done)
 
     prove done == stretch.from
     rule = stretch.winner else continue
     proof only_gets_older(ladder, post, stretch)
-    if reversal_in(ladder, post, stretches[..index], stretch, previous, oldest) is some(found) {
-      // Start afresh, so that one step back is reported once.
-      if found.kind is :reads_younger { oldest = none }
+    if step_back_in(ladder, post, stretch, previous, oldest) is some(found) {
       reversals.push(found)
+      oldest = none  // Start afresh, so that one step back is reported once.
     }
 
-    add_repeats(edit reversals, ladder, post, stretches[..index], stretch, previous)
+    add_comebacks(edit reversals, ladder, post, stretches[..index], stretch, previous)
     last = label_at(ladder, rule, post, stretch.until - 1)
     if last.is_at_least_as_old_as(oldest) { oldest = last }
     previous = last
@@ -62,41 +62,29 @@ pub fn find(ladder: Ladder, post: Post, stretches: [Stretch]) -> List<Reversal> 
   reversals
 }
 
-// `past` has the stretches before this one. `previous` is their last label, and `oldest` is the one
-// that reads as oldest.
-fn reversal_in(
+// `previous` is the last label before the stretch, and `oldest` is the one that reads as oldest.
+fn step_back_in(
   ladder: Ladder,
   post: Post,
-  past: [Stretch],
   stretch: Stretch,
   previous: Label?,
   oldest: Label?,
 ) -> Reversal? {
-  proved require is_timeline(past, ladder, post, stretch.from)
-  proved require is_steady(ladder, post, stretch)
-  proved require is_latest(previous, ladder, post, stretch.from)
+  proved require is_steady(ladder, post, stretch), is_latest(previous, ladder, post, stretch.from)
   proved require if oldest is some(label) {
     is_shown(ladder, post, label) and label.at < stretch.from
   }
 
   claim if result is some(found) {
-    stretch.from <= found.label.at < stretch.until and is_real(ladder, post, found)
+    found.kind is :reads_younger and stretch.has(found.label.at) and is_real(ladder, post, found)
   }
 
   claim every before: Instant, at: Instant {
-    if stretch.from <= at < stretch.until
+    if stretch.has(at)
         and replaces(ladder, post, before, at)
         and oldest is some(earlier)
         and reads_younger(ladder, post, at, earlier.at) {
-      result is some(found) and found.kind is :reads_younger and found.label.at <= at
-    }
-  }
-
-  claim every before: Instant, at: Instant {
-    if stretch.from <= at < stretch.until
-        and comes_back(ladder, post, before, at)
-        and not reads_younger(ladder, post, before, at) {
-      result is some(found) and found.label.at == at
+      result is not none
     }
   }
 
@@ -108,20 +96,14 @@ fn reversal_in(
   }
 
   proof only_gets_older(ladder, post, stretch)
-  before = try previous
-  label = try first_change(ladder, post, stretch, before)
-  if oldest is some(earlier) and label.is_younger_than(earlier) {
-    return Reversal { kind: :reads_younger, earlier, label }
-  }
-
-  if label.at > stretch.from or before.is_younger_than(label) { return none }
-  if not repeats.was_shown(ladder, post, past, label.text) { return none }
-  Reversal { kind: :comes_back, earlier: before, label }
+  earlier = try oldest
+  label = try first_change(ladder, post, stretch, try previous)
+  if not label.is_younger_than(earlier) { return none }
+  Reversal { kind: :reads_younger, earlier, label }
 }
 
-// Adds the stretch's labels that come back, whatever they read as. Only words since the last fault
-// count, so that the climb after a step back isn't reported again.
-fn add_repeats(
+// `past` has the stretches before this one.
+fn add_comebacks(
   edit reversals: List<Reversal>,
   ladder: Ladder,
   post: Post,
@@ -135,29 +117,19 @@ fn add_repeats(
     found.label.at < stretch.until and is_real(ladder, post, found)
   }
 
-  proved require has_every_repeat(
-    reversals,
-    ladder,
-    post,
-    max(stretch.from, last_fault(reversals, post) + 1),
-  )
+  proved require has_the_comebacks(reversals, ladder, post, unsearched(reversals, post, stretch))
   claim every found in old reversals { reversals.has(found) }
   claim every found in reversals {
     found.label.at < stretch.until and is_real(ladder, post, found)
   }
 
-  claim has_every_repeat(reversals, ladder, post, stretch.until)
+  claim has_the_comebacks(reversals, ladder, post, stretch.until)
 
   loop {
-    invariant has_every_repeat(
-      reversals,
-      ladder,
-      post,
-      max(stretch.from, last_fault(reversals, post) + 1),
-    )
+    invariant has_the_comebacks(reversals, ladder, post, unsearched(reversals, post, stretch))
 
     since = last_fault(reversals, post)
-    reversals.push(next_repeat(ladder, post, past, stretch, previous, since) else return)
+    reversals.push(next_comeback(ladder, post, past, stretch, previous, since) else return)
   }
 }
 
@@ -165,8 +137,10 @@ fn last_fault(reversals: [Reversal], post: Post) -> Instant {
   reversals.last()?.label.at else post.at
 }
 
-// Returns the stretch's first label that comes back from `since` or later.
-fn next_repeat(
+// Returns the stretch's first comeback after `since`, which is the last fault. One that reads as
+// older than the label it replaces only counts if its words have been shown since then, so that the
+// climb after a step back isn't reported again.
+fn next_comeback(
   ladder: Ladder,
   post: Post,
   past: [Stretch],
@@ -181,19 +155,33 @@ fn next_repeat(
   }
 
   claim every earlier: Instant, at: Instant {
-    if since <= earlier and stretch.has(at) and is_repeat(ladder, post, earlier, at) {
+    if since <= earlier and stretch.has(at) and comes_back_from(ladder, post, earlier, at) {
       result is some(found) and found.label.at <= at
     }
   }
 
-  rule = try stretch.winner
-  var first =
-    repeats.first_within(ladder, post, Stretch { ..stretch, from: max(stretch.from, since) })
-  if previous is some(before) and first_change(ladder, post, stretch, before) is some(change) {
-    changed = Stretch { ..stretch, from: change.at }
-    first = repeats.sooner(first, repeats.first_seen_before(ladder, post, past, since, changed))
+  claim every before: Instant, at: Instant {
+    if since < at and stretch.has(at) and comes_back_no_older(ladder, post, before, at) {
+      result is some(found) and found.label.at == at
+    }
   }
 
+  proof only_gets_older(ladder, post, stretch)
+  rule = try stretch.winner
+  var first: Instant? = none
+  if previous is some(before) and first_change(ladder, post, stretch, before) is some(change) {
+    // Only a label at the stretch's very start can read as no older than the one before it.
+    is_no_older = change.at == stretch.from and not before.is_younger_than(change)
+    if is_no_older and since < change.at and repeats.was_shown(ladder, post, past, change.text) {
+      return Reversal { kind: :comes_back, earlier: before, label: change }
+    }
+
+    changed = Stretch { ..stretch, from: change.at }
+    first = repeats.first_seen_before(ladder, post, past, since, changed)
+  }
+
+  recent = Stretch { ..stretch, from: max(stretch.from, since) }
+  first = repeats.sooner(first, repeats.first_within(ladder, post, recent))
   at = try first
   earlier = if at > stretch.from {
     label_at(ladder, rule, post, at - 1)
@@ -300,10 +288,21 @@ spec fn reads_younger(ladder: Ladder, post: Post, at: Instant, than: Instant) ->
 }
 
 // Whether words that were shown earlier replace those at `before`.
-spec fn comes_back(ladder: Ladder, post: Post, before: Instant, at: Instant) -> Bool {
+spec fn comes_back_after(ladder: Ladder, post: Post, before: Instant, at: Instant) -> Bool {
   replaces(ladder, post, before, at) and any earlier: Instant {
     post.at <= earlier < at and words_at(ladder, post, earlier) == words_at(ladder, post, at)
   }
+}
+
+// Whether the label changes at `at` to the words that it had at `earlier`.
+pub spec fn comes_back_from(ladder: Ladder, post: Post, earlier: Instant, at: Instant) -> Bool {
+  post.at <= earlier < at
+    and words_at(ladder, post, earlier) == words_at(ladder, post, at)
+    and any before: Instant { replaces(ladder, post, before, at) }
+}
+
+spec fn comes_back_no_older(ladder: Ladder, post: Post, before: Instant, at: Instant) -> Bool {
+  comes_back_after(ladder, post, before, at) and not reads_younger(ladder, post, before, at)
 }
 
 pub spec fn is_real(ladder: Ladder, post: Post, found: Reversal) -> Bool {
@@ -314,7 +313,7 @@ pub spec fn is_real(ladder: Ladder, post: Post, found: Reversal) -> Bool {
     and match found.kind {
       :reads_younger => reads_younger(ladder, post, at, found.earlier.at)
         and any before: Instant { replaces(ladder, post, before, at) }
-      :comes_back => comes_back(ladder, post, found.earlier.at, at)
+      :comes_back => comes_back_after(ladder, post, found.earlier.at, at)
     }
 }
 
@@ -344,27 +343,28 @@ spec fn has_fault(reversals: [Reversal], after: Int, last: Int) -> Bool {
   any found in reversals { after < found.label.at <= last }
 }
 
-// Whether the label changes at `at` to the words that it had at `earlier`.
-pub spec fn is_repeat(ladder: Ladder, post: Post, earlier: Instant, at: Instant) -> Bool {
-  post.at <= earlier < at
-    and words_at(ladder, post, earlier) == words_at(ladder, post, at)
-    and any before: Instant { replaces(ladder, post, before, at) }
-}
-
 // Whenever a reader sees the same words twice with others between, a fault is reported between the
 // two, whatever age the rules take those words for.
-pub spec fn has_every_repeat(reversals: [Reversal], ladder: Ladder, post: Post, end: Int) -> Bool {
+pub spec fn has_fault_for_every_comeback(
+  reversals: [Reversal],
+  ladder: Ladder,
+  post: Post,
+  end: Int,
+) -> Bool {
   every earlier: Instant, at: Instant {
-    if at < end and is_repeat(ladder, post, earlier, at) { has_fault(reversals, earlier, at) }
+    if at < end and comes_back_from(ladder, post, earlier, at) { has_fault(reversals, earlier, at) }
   }
 }
 
 // Whenever a label comes back and doesn't read as older, that very instant is reported.
-pub spec fn has_every_return(reversals: [Reversal], ladder: Ladder, post: Post, end: Int) -> Bool {
+pub spec fn has_every_comeback_unless_older(
+  reversals: [Reversal],
+  ladder: Ladder,
+  post: Post,
+  end: Int,
+) -> Bool {
   every before: Instant, at: Instant {
-    if at < end
-        and comes_back(ladder, post, before, at)
-        and not reads_younger(ladder, post, before, at) {
+    if at < end and comes_back_no_older(ladder, post, before, at) {
       any found in reversals { found.label.at == at }
     }
   }

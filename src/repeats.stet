@@ -66,11 +66,11 @@ pub fn first_seen_before(
 pub fn first_within(ladder: Ladder, post: Post, stretch: Stretch) -> Instant? {
   proved require is_steady(ladder, post, stretch)
   claim if result is some(at) {
-    stretch.has(at) and repeats_within(ladder, post, stretch, at)
+    stretch.has(at) and comes_back_within(ladder, post, stretch, at)
   }
 
   claim every at: Instant {
-    if stretch.has(at) and repeats_within(ladder, post, stretch, at) { is_by(result, at) }
+    if stretch.has(at) and comes_back_within(ladder, post, stretch, at) { is_by(result, at) }
   }
 
   rule = ladder.rules[try stretch.winner]
@@ -270,7 +270,7 @@ spec fn is_shared(ladder: Ladder, post: Post, other: Stretch, at: Instant) -> Bo
 }
 
 // Whether the label changes at `at` to words that the stretch has already had.
-spec fn repeats_within(ladder: Ladder, post: Post, stretch: Stretch, at: Instant) -> Bool {
+spec fn comes_back_within(ladder: Ladder, post: Post, stretch: Stretch, at: Instant) -> Bool {
   stretch.from < at and not is_same_label(ladder, post, at - 1, at) and any earlier: Instant {
     stretch.from <= earlier < at and is_same_label(ladder, post, earlier, at)
   }

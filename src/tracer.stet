@@ -28,7 +28,7 @@ pub type Tracer {
     and if @fault_count == 0 {
       every trace in @coverage.traces {
         not has_gap(@ladder, trace)
-          and not has_repeat(@ladder, trace)
+          and not has_comeback(@ladder, trace)
           and not has_untruth(@ladder, trace)
       }
     }
@@ -39,9 +39,9 @@ spec fn has_gap(ladder: Ladder, trace: Trace) -> Bool {
   }
 }
 
-spec fn has_repeat(ladder: Ladder, trace: Trace) -> Bool {
+spec fn has_comeback(ladder: Ladder, trace: Trace) -> Bool {
   any earlier: Instant, at: Instant {
-    at < trace.end and backward.is_repeat(ladder, trace.post, earlier, at)
+    at < trace.end and backward.comes_back_from(ladder, trace.post, earlier, at)
   }
 }
 
@@ -80,8 +80,8 @@ pub fn Tracer.examine(edit self, post: Post, end: Instant) -> Findings {
   }
 
   claim backward.has_every_step_back(result.reversals, @ladder, post, end)
-  claim backward.has_every_return(result.reversals, @ladder, post, end)
-  claim backward.has_every_repeat(result.reversals, @ladder, post, end)
+  claim backward.has_every_comeback_unless_older(result.reversals, @ladder, post, end)
+  claim backward.has_fault_for_every_comeback(result.reversals, @ladder, post, end)
 
   // The untrue periods hold just the instants at which the winner's `means` fails.
   claim meaning.are_the_untruths(result.untruths, @ladder, post, end)

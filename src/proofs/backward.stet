@@ -23,6 +23,16 @@ spec fn is_oldest(
     }
 }
 
+spec fn has_the_comebacks(reversals: [Reversal], ladder: Ladder, post: Post, end: Int) -> Bool {
+  has_every_comeback_unless_older(reversals, ladder, post, end)
+    and has_fault_for_every_comeback(reversals, ladder, post, end)
+}
+
+// The stretch's first instant that may still have a comeback to report.
+spec fn unsearched(reversals: [Reversal], post: Post, stretch: Stretch) -> Int {
+  max(stretch.from, last_fault(reversals, post) + 1)
+}
+
 spec fn is_at_most(one: i128?, other: i128?) -> Bool {
   one == other or (one is some(low) and other is some(high) and low <= high)
 }
