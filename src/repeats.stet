@@ -5,6 +5,8 @@ import ./ladder { Ladder, Rule }
 import ./post { Count, Post }
 import ./timeline { Stretch, is_steady, is_timeline }
 
+part proofs/repeats
+
 // The words of the post's label at an instant, or none in a gap.
 pub spec fn words_at(ladder: Ladder, post: Post, at: Instant) -> [u8]? {
   winner = try ladder.winner(post, at)
@@ -112,14 +114,11 @@ fn may_repeat(rule: Rule, post: Post, now: Instant) -> Bool {
   rule.wording.may_repeat(rule.shown_count(post, now), post.local_time())
 }
 
-// Returns the first instant of `stretch` whose words `other` has too. It goes through the labels of
-// whichever has fewer.
+// Returns the first instant of `stretch` whose words `other` has too. That takes a walk through the
+// labels of one or the other, so this looks for a short one.
 fn first_shared(ladder: Ladder, post: Post, stretch: Stretch, other: Stretch) -> Instant? {
   proved require is_steady(ladder, post, stretch), is_steady(ladder, post, other)
-  claim if result is some(at) { stretch.has(at) and is_shared(ladder, post, other, at) }
-  claim every at: Instant {
-    if stretch.has(at) and is_shared(ladder, post, other, at) { is_by(result, at) }
-  }
+  claim is_first_shared(result, ladder, post, stretch, other)
 
   rule = ladder.rules[try stretch.winner]
   other_rule = ladder.rules[try other.winner]
@@ -129,21 +128,57 @@ fn first_shared(ladder: Ladder, post: Post, stretch: Stretch, other: Stretch) ->
 
   if not rule.wording.may_match(other_rule.wording, post.local_time()) { return none }
 
-  // A wording that was only interrupted, or that began or ceased to round, has counted on, so it
-  // can only meet a lookalike form.
-  has_counted_on = rule.wording.is_written_like(other_rule.wording)
-    and other_rule.shown_count(post, other.until - 1) < rule.shown_count(post, stretch.from)
-
-  if not has_counted_on and rise(rule, post, stretch) <= rise(other_rule, post, other) {
-    var now = stretch.from
-    while first_shown(ladder, post, other, rule.label(post, now)) is none {
-      prove not is_shared(ladder, post, other, now)
-      now = try next_count(rule, post, stretch, now)
-    }
-
-    return now
+  // A wording that was only interrupted, or that began or ceased to round, has counted on. It can
+  // only meet a lookalike form, and those seldom outlast the first few counts.
+  if has_counted_on(rule, post, stretch, other_rule, other) {
+    until = lookalikes_until(other_rule, post, other)
+    proof only_meets_lookalikes(ladder, post, stretch, other, until)
+    if until == other.from { return none }
+    return first_shared_by_others_labels(ladder, post, stretch, Stretch { ..other, until })
   }
 
+  if rise(rule, post, stretch) <= rise(other_rule, post, other) {
+    first_shared_by_own_labels(ladder, post, stretch, other)
+  } else {
+    first_shared_by_others_labels(ladder, post, stretch, other)
+  }
+}
+
+// Looks in `other` for each of the stretch's labels, until it finds one.
+fn first_shared_by_own_labels(
+  ladder: Ladder,
+  post: Post,
+  stretch: Stretch,
+  other: Stretch,
+) -> Instant? {
+  proved require is_steady(ladder, post, stretch), is_steady(ladder, post, other)
+  claim is_first_shared(result, ladder, post, stretch, other)
+
+  rule = ladder.rules[try stretch.winner]
+  prove every at: Instant {
+    if stretch.has(at) { words_at(ladder, post, at) == some(rule.words(post, at)) }
+  }
+
+  var now = stretch.from
+  while first_shown(ladder, post, other, rule.label(post, now)) is none {
+    prove not is_shared(ladder, post, other, now)
+    now = try next_count(rule, post, stretch, now)
+  }
+
+  now
+}
+
+// Looks in the stretch for every one of `other`'s labels, since any of them may come first there.
+fn first_shared_by_others_labels(
+  ladder: Ladder,
+  post: Post,
+  stretch: Stretch,
+  other: Stretch,
+) -> Instant? {
+  proved require is_steady(ladder, post, stretch), is_steady(ladder, post, other)
+  claim is_first_shared(result, ladder, post, stretch, other)
+
+  other_rule = ladder.rules[try other.winner]
   var first: Instant? = none, now = other.from
   loop {
     invariant other.has(now)
@@ -154,27 +189,34 @@ fn first_shared(ladder: Ladder, post: Post, stretch: Stretch, other: Stretch) ->
       }
     }
 
-    least = other_rule.shown_count(post, now)
-    if has_counted_on and not rule.wording.may_repeat(least, post.local_time()) {
-      prove every earlier: Instant, at: Instant {
-        if now <= earlier < other.until and stretch.has(at) {
-          not is_same_label(ladder, post, earlier, at)
-        }
-      } by {
-        if now <= earlier < other.until and stretch.has(at) {
-          spec count = other_rule.shown_count(post, earlier)
-          prove least <= count < rule.shown_count(post, at)
-          prove rule.wording.words(count, post.local_time()) != rule.words(post, at)
-          prove rule.wording.words(count, post.local_time()) == other_rule.words(post, earlier)
-        }
-      }
-
-      return first
-    }
-
     first = sooner(first, first_shown(ladder, post, stretch, other_rule.label(post, now)))
     now = next_count(other_rule, post, other, now) else return first
   }
+}
+
+// Whether the stretch has the same wording as `other`, and only greater counts.
+fn has_counted_on(
+  rule: Rule,
+  post: Post,
+  stretch: Stretch,
+  other_rule: Rule,
+  other: Stretch,
+) -> Bool {
+  rule.wording.is_written_like(other_rule.wording)
+    and other_rule.shown_count(post, other.until - 1) < rule.shown_count(post, stretch.from)
+}
+
+// Returns the instant from which no greater count can repeat the stretch's words, or else its end.
+fn lookalikes_until(rule: Rule, post: Post, stretch: Stretch) -> Int {
+  claim stretch.from <= result <= stretch.until
+  claim if result < stretch.until { not may_repeat(rule, post, result) }
+
+  var now = stretch.from
+  while may_repeat(rule, post, now) {
+    now = next_count(rule, post, stretch, now) else return stretch.until
+  }
+
+  now
 }
 
 // How far the count that the rule shows goes up during the stretch.
@@ -267,6 +309,20 @@ spec fn is_shared(ladder: Ladder, post: Post, other: Stretch, at: Instant) -> Bo
   any instant: Instant {
     other.has(instant) and is_same_label(ladder, post, instant, at)
   }
+}
+
+// Whether `found` is the first instant of `stretch` whose words `other` has too, if there is one.
+spec fn is_first_shared(
+  found: Instant?,
+  ladder: Ladder,
+  post: Post,
+  stretch: Stretch,
+  other: Stretch,
+) -> Bool {
+  (if found is some(at) { stretch.has(at) and is_shared(ladder, post, other, at) })
+    and every at: Instant {
+      if stretch.has(at) and is_shared(ladder, post, other, at) { is_by(found, at) }
+    }
 }
 
 // Whether the label changes at `at` to words that the stretch has already had.
