@@ -27,21 +27,9 @@ pub fn parse(source: Str) -> Ladder fails ParseError {
   var parser = Parser {}, at = 0
   while at < lines.size {
     line = lines[at]
-    var end = at + 1
-    while line.body.is_empty() and end < lines.size and lines[end].category() is not none {
-      end += 1
-    }
-
-    // Without this, the rule would be blamed for lacking the forms that are below its `means`.
-    if line.body.is_empty() and lines[end..] is [means, form, ..] {
-      if means.head == "means" and form.category() is not none { fail means.error(misplaced_means) }
-    }
-
-    parser.read_line(line, forms: lines[at + 1..end]) catch Mistake(e) {
-      fail line.error(e.message)
-    }
-
-    at = end
+    forms = line.forms(below: lines[at + 1..])
+    parser.read_line(line, forms) catch Mistake(e) { fail line.error(e.message) }
+    at += 1 + forms.size
   }
 
   Ladder { rules: parser.rules, week_start: parser.week_start else :monday }
@@ -77,6 +65,19 @@ fn Line.error(self, message: Str) -> ParseError { ParseError { line: @number, me
 
 // The plural form that the line gives, if it gives one.
 fn Line.category(self) -> Category? { Category.from_name(@head) }
+
+// Returns the plural forms that follow a line with nothing after its colon. It refuses a `means`
+// line among them, or the rule would be blamed for lacking the forms below that.
+fn Line.forms(self, below: [Line]) -> [Line] {
+  if not @body.is_empty() { return [] }
+
+  end = below.find_where(line => line.category() is none) else below.size
+  if below[end..] is [next, form, ..] and next.head == "means" and form.category() is not none {
+    fail next.error(misplaced_means)
+  }
+
+  below[..end]
+}
 
 fn Parser.read_line(edit self, line: Line, forms: [Line]) {
   if line.category() is not none {
