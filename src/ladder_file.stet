@@ -151,61 +151,25 @@ fn Parser.set_means(edit self, text: Str) {
   rule.means = read_assertions(text)
 }
 
-fn read_tests(text: Str) -> List<Test> {
+fn read_tests(text: Str) -> List<Test> { read_joined(text, read_test, "\"and\" or a colon") }
+
+fn read_assertions(text: Str) -> List<Assertion> { read_joined(text, read_assertion, "\"and\"") }
+
+// Reads all of the text, as items with `and` between them. `sequel` says what may follow an item.
+fn read_joined<T: Owned>(
+  text: Str,
+  read_item: fn(edit Scanner) -> T fails Mistake,
+  sequel: Str,
+) -> List<T> {
   var scanner = scan.new(text)
-  var tests: List<Test> = [read_test(edit scanner)]
-  while scanner.eat_keyword("and", name_chars) { tests.push(read_test(edit scanner)) }
-  if scanner.skip_to_token() is not none { fail expected("\"and\" or a colon", edit scanner) }
-  tests
+  var items: List<T> = [read_item(edit scanner)]
+  while scanner.eat_keyword("and", name_chars) { items.push(read_item(edit scanner)) }
+  if scanner.skip_to_token() is not none { fail expected(sequel, edit scanner) }
+  items
 }
 
 fn read_test(edit scanner: Scanner) -> Test {
-  Test(read_measure(edit scanner), read_comparison(edit scanner))
-}
-
-fn read_assertions(text: Str) -> List<Assertion> {
-  var scanner = scan.new(text)
-  var assertions: List<Assertion> = [read_assertion(edit scanner)]
-  while scanner.eat_keyword("and", name_chars) { assertions.push(read_assertion(edit scanner)) }
-  if scanner.skip_to_token() is not none { fail expected("\"and\"", edit scanner) }
-  assertions
-}
-
-fn read_assertion(edit scanner: Scanner) -> Assertion {
-  if not is_at_equation(scanner) { return :passes(read_test(edit scanner)) }
-
-  one = counter_named(read_name(edit scanner))
-  _ = scanner.eat_token("=")
-  other = counter_named(read_name(edit scanner))
-  if min(one.measure.seconds_long, other.measure.seconds_long) < Measure.days.seconds_long {
-    fail Mistake { message: "only measures of a day or longer can be equated" }
-  }
-
-  :equal(one, other)
-}
-
-// Looks ahead for a name, `=` and another name.
-fn is_at_equation(take scanner: Scanner) -> Bool {
-  _ = read_name(edit scanner)
-  scanner.eat_token("=") and scanner.skip_to_token() is some(next) and next.is_letter()
-}
-
-fn read_measure(edit scanner: Scanner) -> Measure {
-  name = read_name(edit scanner)
-  if name.ends_with(".rounded") {
-    exception = "a \"means\" test that equates two measures"
-    fail Mistake { message: "a test counts whole units: only a wording can round, or {exception}" }
-  }
-
-  syntax.measure_named(name)
-}
-
-// Reads a measure's name, and any `.rounded` that's joined to it.
-fn read_name(edit scanner: Scanner) -> Text {
-  word = scanner.eat_word(name_chars)
-  if word.is_empty() { fail expected("a measure", edit scanner) }
-  is_rounded = scanner.peek() == '.' and scanner.eat_keyword(".rounded", name_chars)
-  if is_rounded { "{word}.rounded" } else { word }
+  Test(read_name(edit scanner).whole_measure(), read_comparison(edit scanner))
 }
 
 fn read_comparison(edit scanner: Scanner) -> Comparison {
@@ -217,6 +181,63 @@ fn read_comparison(edit scanner: Scanner) -> Comparison {
 
   (first, last) = read_range(edit scanner)
   :between(first, last)
+}
+
+fn read_assertion(edit scanner: Scanner) -> Assertion {
+  if not is_at_equation(scanner) { return :passes(read_test(edit scanner)) }
+
+  one = read_name(edit scanner).counter()
+  _ = scanner.eat_token("=")
+  other = read_name(edit scanner).counter()
+  if min(one.measure.seconds_long, other.measure.seconds_long) < Measure.days.seconds_long {
+    fail Mistake { message: "only measures of a day or longer can be equated" }
+  }
+
+  :equal(one, other)
+}
+
+// Looks ahead for a name, `=` and another name. A Scanner is only a position in its text, so this
+// reads from a copy, and the caller's stays where it is.
+fn is_at_equation(scanner: Scanner) -> Bool {
+  var ahead = copy scanner
+  _ = read_name(edit ahead)
+  ahead.eat_token("=") and ahead.skip_to_token() is some(next) and next.is_letter()
+}
+
+// A count as it's written, such as `hours` or `hours.rounded`. Its word may not be a measure.
+type CountName { word: Str, is_rounded: Bool }
+
+const rounded: Str = ".rounded"
+
+fn read_name(edit scanner: Scanner) -> CountName {
+  word = scanner.eat_word(name_chars)
+  if word.is_empty() { fail expected("a measure", edit scanner) }
+  is_rounded = scanner.peek() == '.' and scanner.eat_keyword(rounded, name_chars)
+  CountName { word, is_rounded }
+}
+
+// Takes all of a placeholder's text for the name.
+fn CountName.new(text: Str) -> CountName {
+  word = text.strip_suffix(rounded)
+  CountName { word: word else text, is_rounded: word is not none }
+}
+
+fn CountName.whole_measure(self) -> Measure {
+  if @is_rounded {
+    exception = "a \"means\" test that equates two measures"
+    fail Mistake { message: "a test counts whole units: only a wording can round, or {exception}" }
+  }
+
+  syntax.measure_named(@word)
+}
+
+fn CountName.counter(self) -> Counter {
+  measure = syntax.measure_named(@word)
+  if @is_rounded and not measure.is_elapsed {
+    fail Mistake { message: "only seconds, minutes, hours, days and weeks can be rounded" }
+  }
+
+  Counter { measure, is_rounded: @is_rounded }
 }
 
 fn Parser.plain_wording(self, text: Str) -> Wording {
@@ -300,7 +321,7 @@ fn Parser.read_pieces(self, text: Str) -> List<Piece> {
 }
 
 fn Parser.piece_named(self, name: Str) -> Piece {
-  part = name.strip_prefix("posted.") else return :count(counter_named(name))
+  part = name.strip_prefix("posted.") else return :count(CountName(name).counter())
   match part {
     "time" => :posted_time
     "weekday" => :posted_weekday(@weekday_names else fail missing_setting("weekday names"))
@@ -309,16 +330,6 @@ fn Parser.piece_named(self, name: Str) -> Piece {
     "year" => :posted_year
     else => fail Mistake { message: "expected time, weekday, day, month or year after \"posted.\"" }
   }
-}
-
-fn counter_named(name: Str) -> Counter {
-  unit = name.strip_suffix(".rounded") else return Counter { measure: syntax.measure_named(name) }
-  measure = syntax.measure_named(unit)
-  if not measure.is_elapsed {
-    fail Mistake { message: "only seconds, minutes, hours, days and weeks can be rounded" }
-  }
-
-  Counter { measure, is_rounded: true }
 }
 
 fn missing_setting(name: Str) -> Mistake { Mistake { message: "there's no \"{name}\" setting" } }
