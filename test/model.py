@@ -12,7 +12,7 @@ from collections import namedtuple
 from concurrent.futures import ProcessPoolExecutor
 from datetime import datetime, timedelta, timezone
 from functools import cache
-from itertools import chain, groupby
+from itertools import chain, cycle, groupby, islice
 from zoneinfo import ZoneInfo
 
 CLOCK_CHANGES = [
@@ -556,7 +556,49 @@ def from_post(post, looks):
     return post, [look for look in looks if look.at >= post.at]
 
 
+# `count` ladders, which take the ways to draw a rule in `kinds` by turns. A batch that asks for
+# labels runs `label` too, and traces up to three posts together. The others trace one post.
+Batch = namedtuple("Batch", "count kinds asks_for_labels languages draw_means",
+                   defaults=[False, LANGUAGES, random_means])
+
+# These add up to 245 ladders. Two rounds of them for each of the eight CLOCK_CHANGES make
+# the 3,920 that README.md gives.
+BATCHES = [
+    # Every measure, comparison, placeholder and plural form.
+    Batch(30, [random_rule], asks_for_labels=True),
+    # Labels that come back.
+    Batch(100, [repetitive_rule]),
+    # Words with no count, which the rules above them narrow.
+    Batch(40, [overlapping_rule]),
+    # Those three again, with rounded counts in their wordings.
+    Batch(12, [rounding(random_rule)], asks_for_labels=True),
+    Batch(25, [rounding(repetitive_rule)], asks_for_labels=True),
+    Batch(3, [rounding(overlapping_rule)], asks_for_labels=True),
+    # What a form for 0 reads as.
+    Batch(15, [zero_rule], languages=WITH_FORM_FOR_0),
+    # Rounded counts on `means` lines.
+    Batch(10, [rounding(random_rule), rounding(repetitive_rule)], draw_means=rounded_means),
+    # Rules for future posts, and rules that cover the future.
+    Batch(10, [future_rule]),
+]
+ROUNDS = 2
+
+
+def check_batch(rng, batch, week_start, posts):
+    for kind in islice(cycle(batch.kinds), batch.count):
+        ladder = random_ladder(rng, week_start, kind, batch.languages, batch.draw_means)
+        post_count = rng.choice([1, 1, 2, 3]) if batch.asks_for_labels else 1
+        traces = []
+        for post in rng.sample(posts, post_count):
+            looks = follow(ladder, post)
+            if batch.asks_for_labels:
+                check_labels(rng, ladder, post, looks)
+            traces.append(from_post(post, looks))
+        check_trace(ladder, traces)
+
+
 def check_clock_change(number):
+    """Tries every batch on three posts that are made around one zone's clock change."""
     name, date = CLOCK_CHANGES[number % len(CLOCK_CHANGES)]
     rng = random.Random(f"{os.environ.get('MODEL_SEED', 1)} {number}")
     counts.cache_clear()
@@ -569,35 +611,8 @@ def check_clock_change(number):
     posts = [Post(change - timedelta(minutes=30 * rng.randrange(48), microseconds=nudge),
                   zone, week_start) for nudge in nudges]
 
-    def check_labels_and_trace(draw_rule):
-        ladder, traces = random_ladder(rng, week_start, draw_rule), []
-        for post in rng.sample(posts, rng.choice([1, 1, 2, 3])):
-            looks = follow(ladder, post)
-            check_labels(rng, ladder, post, looks)
-            traces.append(from_post(post, looks))
-        check_trace(ladder, traces)
-
-    def check_one_trace(draw_rule, **options):
-        ladder, post = random_ladder(rng, week_start, draw_rule, **options), rng.choice(posts)
-        check_trace(ladder, [from_post(post, follow(ladder, post))])
-
-    for _ in range(30):
-        check_labels_and_trace(random_rule)
-
-    for draw_rule in [repetitive_rule] * 100 + [overlapping_rule] * 40:
-        check_one_trace(draw_rule)
-
-    for draw_rule in [random_rule] * 12 + [repetitive_rule] * 25 + [overlapping_rule] * 3:
-        check_labels_and_trace(rounding(draw_rule))
-
-    for _ in range(15):
-        check_one_trace(zero_rule, languages=WITH_FORM_FOR_0)
-
-    for draw_rule in [random_rule, repetitive_rule] * 5:
-        check_one_trace(rounding(draw_rule), draw_means=rounded_means)
-
-    for _ in range(10):
-        check_one_trace(future_rule)
+    for batch in BATCHES:
+        check_batch(rng, batch, week_start, posts)
 
 
 def check_flaws(ladder, posts, *options):
@@ -650,5 +665,5 @@ if __name__ == "__main__":
         check_plurals(language)
     with ProcessPoolExecutor(4) as pool:
         checks = pool.map(check_zones, range(len(CLOCK_CHANGES)))
-        traces = pool.map(check_clock_change, range(2 * len(CLOCK_CHANGES)))
+        traces = pool.map(check_clock_change, range(ROUNDS * len(CLOCK_CHANGES)))
         list(chain(checks, traces))
