@@ -115,8 +115,9 @@ fn may_repeat(rule: Rule, post: Post, now: Instant) -> Bool {
 }
 
 // Returns the first instant of `stretch` whose words `other` has too. That takes a walk through the
-// labels of one or the other, so this looks for a short one.
-fn first_shared(ladder: Ladder, post: Post, stretch: Stretch, other: Stretch) -> Instant? {
+// labels of one or the other, so this looks for a short one. It's inline so that the post's local
+// time is worked out once for all of the past's stretches.
+inline fn first_shared(ladder: Ladder, post: Post, stretch: Stretch, other: Stretch) -> Instant? {
   proved require is_steady(ladder, post, stretch), is_steady(ladder, post, other)
   claim is_first_shared(result, ladder, post, stretch, other)
 
@@ -211,8 +212,9 @@ fn lookalikes_until(rule: Rule, post: Post, stretch: Stretch) -> Int {
   claim stretch.from <= result <= stretch.until
   claim if result < stretch.until { not may_repeat(rule, post, result) }
 
+  posted = post.local_time()
   var now = stretch.from
-  while may_repeat(rule, post, now) {
+  while rule.wording.may_repeat(rule.shown_count(post, now), posted) {
     now = next_count(rule, post, stretch, now) else return stretch.until
   }
 
