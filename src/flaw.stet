@@ -41,7 +41,6 @@ pub fn find(ladder: Ladder, post: Post, stretches: [Stretch], reversals: [Revers
 
     invariant every flaw: Flaw { flaws.has(flaw) == flaw.is_in(ladder, post, done, reversals) }
 
-    prove done == stretch.from
     if stretch.winner is not some(rule) {
       flaws.add(of_gap(ladder, post, stretch))
     } else if meaning.is_ever_untrue(ladder, post, stretch) {

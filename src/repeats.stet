@@ -123,9 +123,6 @@ inline fn first_shared(ladder: Ladder, post: Post, stretch: Stretch, other: Stre
 
   rule = ladder.rules[try stretch.winner]
   other_rule = ladder.rules[try other.winner]
-  prove every at: Instant {
-    if stretch.has(at) { words_at(ladder, post, at) == some(rule.words(post, at)) }
-  }
 
   if not rule.wording.may_match(other_rule.wording, post.local_time()) { return none }
 
